@@ -1,0 +1,66 @@
+const header = "game,offense,defense,margin\n"
+
+test "rows are gathered into games, and everything is sorted" {
+  expect parse("{header}g2,d c,b a,3\ng1,c,a,-1\ng2,b a,c d,0\n") == Season {
+    players: ["a", "b", "c", "d"],
+    games: [
+      Game { id: "g1", possessions: [Possession { offense: [2], defense: [0], margin: -1 }] },
+      Game {
+        id: "g2",
+        possessions: [
+          Possession { offense: [0, 1], defense: [2, 3], margin: 0 },
+          Possession { offense: [2, 3], defense: [0, 1], margin: 3 },
+        ],
+      },
+    ],
+  }
+}
+
+test "a spreadsheet's export reads like a plain file" {
+  exported = "\u{feff}Margin, Game ,period,Defense,Offense\r\n +2 , g1 ,4,\"c  d\",a b\r\n\r\n"
+  expect parse(exported) == parse("{header}g1,a b,c d,2")
+}
+
+test "spaces around a game's ID don't make it a second game" {
+  expect parse("{header}g1,a,b,2\n g1 ,b,a,0\n").games.size == 1
+}
+
+fn refusal(text: Str) -> InvalidLine? {
+  _ = parse(text) catch e { return e }
+  none
+}
+
+test "a bad row is refused, with its line" {
+  cases: List<(Text, Problem)> = [
+    (",a,b,2", :empty_cell("game")),
+    ("g, ,b,2", :empty_cell("offense")),
+    ("g,a,,2", :empty_cell("defense")),
+    ("g,a,b,", :empty_cell("margin")),
+    ("g,a a,b,2", :repeated_player("a")),
+    ("g,a b,c b,2", :repeated_player("b")),
+    ("g,a;b,c,2", :wrong_separator("a;b")),
+    ("g,\"a, b\",c,2", :wrong_separator("a,")),
+    ("g,a,b,1.5", :invalid_margin("1.5")),
+    ("g,a,b,NaN", :invalid_margin("NaN")),
+    ("g,a,b,9223372036854775808", :invalid_margin("9223372036854775808")),
+    ("g,a,b", :invalid_csv(:wrong_cell_count)),
+    ("g,\"a,b,2", :invalid_csv(:unclosed_quote)),
+  ]
+
+  for (row, problem) in cases {
+    expect refusal("{header}g,a,b,2\n{row}") == InvalidLine { line: 3, problem }
+  }
+}
+
+test "the header has to name every column" {
+  expect refusal("") == InvalidLine { line: 1, problem: :missing_column("game") }
+  expect refusal("game,offense,margin\n")
+    == InvalidLine { line: 1, problem: :missing_column("defense") }
+}
+
+test "a damaged file is refused, or else no row is lost" (position: u8, new_byte: u8) {
+  var bytes = copy "{header}g1,a b,\"c d\",2\ng2,c d,a b,-1\n".bytes
+  bytes[Int(position) % bytes.size] = new_byte
+  season = parse(bytes.utf8_lossy()) catch _ { return }
+  expect season.games.sum(game => game.possessions.size) == 2
+}
