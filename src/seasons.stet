@@ -15,6 +15,8 @@ pub data Game { id: Text, possessions: List<Possession> }
 // affect a shuffle, or the rounding of a sum.
 pub data Season { players: List<Text>, games: List<Game> }
 
+pub fn Season.every_game(self) -> List<Int> { List.filled_by(@games.size, game => game) }
+
 pub type Problem =
   | invalid_csv(csv.ErrorKind)
   | missing_column(Text)

@@ -1,0 +1,52 @@
+import ./samples { is_close, random_rows, season_of }
+
+fn fit_all(season: seasons.Season, penalty: Penalty) -> Model {
+  fit(design.products(season, season.every_game()), penalty)
+}
+
+// By symmetry the effects are e and -e, and 2 (2 - 2e)^2 + 4 (2 e^2) is least at e = 1/2.
+test "a fit that was worked out by hand" {
+  model = fit_all(season_of(["g,a,b,3", "g,b,a,-1"]), 4.0)
+  expect is_close(model.baseline, 1.0)
+  expect is_close(model.effects[0], 0.5) and is_close(model.effects[1], -0.5)
+}
+
+// The objective is strictly convex, so it's least exactly where every slope is zero.
+test "no change to the baseline or to an effect would improve the fit" (seed: Int) {
+  season = season_of(random_rows(seed))
+  for penalty in [0.001, 1.0, 2000.0] {
+    model = fit_all(season, penalty)
+    var baseline_slope = 0.0, slopes = model.effects.map(effect => penalty * effect)
+    for possession in season.games.flat_map(game => game.possessions) {
+      var error = model.baseline - F64(possession.margin)
+      for player in possession.offense { error += model.effects[player] }
+      for player in possession.defense { error -= model.effects[player] }
+      expect is_close(model.predict(possession), F64(possession.margin) + error)
+
+      baseline_slope += error
+      for player in possession.offense { slopes[player] += error }
+      for player in possession.defense { slopes[player] -= error }
+    }
+
+    expect is_close(baseline_slope, 0.0) and slopes.all(slope => is_close(slope, 0.0))
+  }
+}
+
+test "a player who isn't in the fitted games has no effect" {
+  season = season_of(["g1,a,b,3", "g1,b,a,0", "g2,c,a,3"])
+  expect fit(design.products(season, [0]), 1.0).effects[2] == 0.0
+}
+
+test "the largest penalty leaves only the mean margin" {
+  model = fit_all(season_of(["g,a,b,3", "g,b,a,0"]), F64.max_value())
+  expect is_close(model.baseline, 1.5) and model.effects.all(effect => is_close(effect, 0.0))
+}
+
+test "a penalty that rounding would swallow is refused" {
+  expect fit_all(season_of(["g,a,b,3", "g,b,a,0"]), 1e-14) fails PenaltyTooSmall { .. }
+}
+
+test "the largest margins don't overflow" {
+  row = "g,a,b,{Int.max_value()}"
+  expect is_close(fit_all(season_of([row, row, row]), 1.0).baseline / F64(Int.max_value()), 1.0)
+}
