@@ -17,6 +17,8 @@ pub data Season { players: List<Text>, games: List<Game> }
 
 pub fn Season.every_game(self) -> List<Int> { List.filled_by(@games.size, game => game) }
 
+pub fn Season.possession_count(self) -> Int { @games.sum(game => game.possessions.size) }
+
 pub type Problem =
   | invalid_csv(csv.ErrorKind)
   | missing_column(Text)

@@ -1,0 +1,59 @@
+// Chooses a penalty by how well it predicts games that were held out of the fit.
+import parallel
+import ./design
+import ./folds { Folds, Split }
+import ./ridge { Model, Penalty }
+import ./seasons { Game, Season }
+
+// The error is the mean squared error over every possession, each predicted while its game was
+// held out.
+pub data Score { penalty: Penalty, error: F64 }
+
+// The scores are in order of penalty. The model is fitted to every game, at the chosen penalty.
+pub data Estimate { scores: List<Score>, penalty: Penalty, model: Model }
+
+pub fn estimate(season: Season, dealt: Folds, candidates: [Penalty]) -> Estimate {
+  require candidates.size > 0, dealt.of_game.size == season.games.size
+
+  var penalties = candidates.sorted()
+  penalties.dedup()
+
+  // The folds run in parallel, but are added up in order, so the rounding is always the same.
+  by_fold =
+    parallel.filled_by(dealt.count, fold => held_out_errors(season, dealt.split(fold), penalties))
+  scores = List.filled_by(penalties.size, at => Score {
+    penalty: penalties[at],
+    error: by_fold.sum(errors => errors[at]) / F64(season.possession_count()),
+  })
+
+  penalty = best(scores).penalty
+  Estimate {
+    scores,
+    penalty,
+    model: ridge.fit(design.products(season, season.every_game()), penalty),
+  }
+}
+
+// Returns the total squared error of the held-out games, for each penalty.
+fn held_out_errors(season: Season, split: Split, penalties: [Penalty]) -> List<F64> {
+  proved require every game in split.held_out { not split.fitting.has(game) }
+
+  products = design.products(season, split.fitting)
+  penalties.map(penalty => {
+    model = ridge.fit(products, penalty)
+    split.held_out.sum(game => squared_error(model, season.games[game]))
+  })
+}
+
+fn squared_error(model: Model, game: Game) -> F64 {
+  game.possessions.sum(possession => (F64(possession.margin) - model.predict(possession)).powi(2))
+}
+
+// A tie goes to the larger penalty, which claims less about the players.
+fn best(scores: [Score]) -> Score {
+  require scores.size > 0, every score in scores { score.error >= 0.0 }
+  claim any score in scores { identical(score, result) }
+  claim every score in scores { result.error <= score.error }
+
+  scores.min_by(score => (score.error, -score.penalty)) else panic("there's at least one score")
+}

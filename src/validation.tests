@@ -1,0 +1,102 @@
+import ./samples { is_close, random_rows, season_of }
+import ./seasons { Possession }
+
+// The model keeps the baseline as its last weight.
+fn plain_row(possession: Possession, player_count: Size) -> List<F64> {
+  List.filled_by(player_count, player => {
+    if possession.offense.has(player) {
+      1.0
+    } else if possession.defense.has(player) {
+      -1.0
+    } else {
+      0.0
+    }
+  }) + [1.0]
+}
+
+// Solves the normal equations by Gauss-Jordan elimination, with the targets in the last column.
+fn plain_fit(possessions: [Possession], player_count: Size, penalty: F64) -> List<F64> {
+  size = player_count + 1
+  var equations = List.filled(size, List.filled(size + 1, 0.0))
+  for player in 0..player_count { equations[player][player] = penalty }
+  for possession in possessions {
+    row = plain_row(possession, player_count) + [F64(possession.margin)]
+    for i in 0..size {
+      for j in 0..=size { equations[i][j] += row[i] * row[j] }
+    }
+  }
+
+  for i in 0..size {
+    pivot = equations[i].map(value => value / equations[i][i])
+    for edit equation in equations {
+      scale = equation[i]
+      for j in 0..=size { equation[j] -= scale * pivot[j] }
+    }
+
+    equations[i] = pivot
+  }
+
+  equations.map(equation => equation[size])
+}
+
+test "the scores and the final fit match a model that refits for each game" (seed: Int, extra: u8) {
+  season = season_of(random_rows(seed))
+  players = season.players.size
+  everything = season.games.flat_map(game => game.possessions)
+  dealt = folds.deal(season.games.size, 2 + Int(extra) % (season.games.size - 1), seed)
+  found = estimate(season, dealt, [30.0, 0.5, 4.0, 0.5])
+  expect found.scores.map(score => F64(score.penalty)) == [0.5, 4.0, 30.0]
+
+  for score in found.scores {
+    var total = 0.0
+    for held_out, game in season.games {
+      var fitting = List<Possession>()
+      for other, fold in dealt.of_game {
+        if fold != dealt.of_game[held_out] { fitting.extend(season.games[other].possessions) }
+      }
+
+      weights = plain_fit(fitting, players, score.penalty)
+      for possession in game.possessions {
+        var error = F64(possession.margin)
+        for i, value in plain_row(possession, players) { error -= value * weights[i] }
+        total += error * error
+      }
+    }
+
+    expect is_close(score.error, total / F64(everything.size))
+  }
+
+  chosen =
+    found.scores.first_where(score => score.penalty == found.penalty) else panic("not a candidate")
+  expect found.scores.all(score => chosen.error <= score.error)
+  expected = plain_fit(everything, players, found.penalty)
+  for i, weight in found.model.effects + [found.model.baseline] {
+    expect is_close(weight, expected[i])
+  }
+}
+
+// Each game has players of its own, who predict its margins perfectly and say nothing about any
+// other game. If one held-out possession reached the fit, the error would fall below 9.
+test "nothing that's learned from a game helps to predict it" (seed: Int) {
+  var rows = List<Text>()
+  for _ in 0..3 {
+    for game in 0..6 {
+      rows.extend(["g{game},a{game},b{game},3", "g{game},b{game},a{game},-3"])
+    }
+  }
+
+  for count in 2..=6 {
+    found = estimate(season_of(rows), folds.deal(6, count, seed), [0.01, 100.0])
+    expect found.scores.all(score => score.error == 9.0)
+  }
+}
+
+test "a small penalty wins when every game tells the same story" {
+  season = season_of(["g1,a,b,3", "g1,b,a,0", "g2,a,b,3", "g2,b,a,0"])
+  expect estimate(season, folds.deal(2, 2, 0), [100.0, 0.01, 1.0]).penalty == 0.01
+}
+
+test "a tie goes to the larger penalty" {
+  season = season_of(["g1,a,b,0", "g2,b,a,0"])
+  expect estimate(season, folds.deal(2, 2, 0), [1.0, 100.0, 10.0]).penalty == 100.0
+}
