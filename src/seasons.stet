@@ -17,7 +17,21 @@ pub data Season { players: List<Text>, games: List<Game> }
 
 pub fn Season.every_game(self) -> List<Int> { List.filled_by(@games.size, game => game) }
 
+pub fn Season.every_player(self) -> List<Player> { List.filled_by(@players.size, player => player) }
+
 pub fn Season.possession_count(self) -> Int { @games.sum(game => game.possessions.size) }
+
+// Returns the number of possessions that each player was on court for.
+pub fn Season.appearances(self) -> List<Int> {
+  var counts = List.filled(@players.size, 0)
+  for game in @games {
+    for possession in game.possessions {
+      for player in possession.offense + possession.defense { counts[player] += 1 }
+    }
+  }
+
+  counts
+}
 
 pub type Problem =
   | invalid_csv(csv.ErrorKind)
