@@ -1,0 +1,168 @@
+import ./samples { random_rows, season_of }
+import ./seasons { Season }
+
+fn findings_of(season: Season) -> Findings {
+  find(design.products(season, season.every_game()).gram)
+}
+
+// Each matchup is an offense and a defense, as in "a b,c d".
+fn described(matchups: [Text]) -> List<Text> {
+  season = season_of(matchups.map(matchup => "g,{matchup},0"))
+  findings = findings_of(season)
+  groups = findings.groups.map(group => match group {
+    :together(unit) => "together {names(season, unit.side)}/{names(season, unit.opponents)}"
+    :linked(linked) => "linked {names(season, linked.players)}"
+  })
+
+  groups + findings.pools.map(pool => "pool {names(season, pool)}")
+}
+
+fn names(season: Season, players: [Player]) -> Text {
+  players.map(player => season.players[player]).join("")
+}
+
+// These five players can all be compared with each other.
+const mixed: List<Text> = ["v w,x y", "v x,w y", "v y,w x", "v z,x y", "x y,v w"]
+
+expect described(mixed) == ["pool vwxyz"]
+
+test "players who always play together are a group" {
+  expect described(mixed + ["a b,v w", "x y,a b"]) == ["together ab/", "pool abvwxyz"]
+}
+
+test "one possession apart is enough to tell two players apart" {
+  expect described(mixed + List.filled(5000, "a b,v w") + ["a x,v w"]) == ["pool abvwxyz"]
+}
+
+test "players who always face each other are a group" {
+  expect described(mixed + ["a v,b w", "b x,a y"]) == ["together a/b", "pool vwxyz"]
+}
+
+test "a player who always has one of two partners is in a group with both" {
+  expect described(mixed + ["a b,v w", "a c,v w"]) == ["linked abc", "pool abcvwxyz"]
+}
+
+test "separate groups aren't merged by the pool that they share" {
+  expect described(mixed + ["a b,v w", "a c,v w", "d e,x y", "d f,x y", "g h,v z"])
+    == ["together gh/", "linked abc", "linked def", "pool abcdefghvwxyz"]
+}
+
+test "a pair inside a wider group is named in both" {
+  expect described(["a b c,x y z", "a b d,x y z"] + mixed)
+    == ["together ab/", "linked abcd", "pool abcdvwxyz"]
+}
+
+test "teams that never substitute are a group each" {
+  expect described(["a b,c d", "c d,e f", "e f,a b"])
+    == ["together ab/", "together cd/", "together ef/", "pool abcdef"]
+}
+
+test "leagues that never meet are separate pools" {
+  expect described(mixed + ["a,b", "b,c"]) == ["pool abc", "pool vwxyz"]
+}
+
+test "a short-handed possession fixes the level, and leaves the groups" {
+  expect described(mixed + ["v w,x", "a b,v w", "a c,v w"]) == ["linked abc"]
+}
+
+test "a player who's always on offense can't be told from the baseline" {
+  expect described(["a,x", "a,y", "a,x y"]) == ["linked a"]
+}
+
+test "a pool with too few lineups to have a core is one group" {
+  expect described(["a b,c d", "c d,a b", "a c,b e", "b e,a c"])
+    == ["together b/c", "linked abcde", "pool abcde"]
+}
+
+// The model below works on X itself, and knows nothing but how to find a rank.
+fn column(season: Season, player: Player) -> List<Int> {
+  possessions = season.games.flat_map(game => game.possessions)
+  possessions.map(each => Int(each.offense.has(player)) - Int(each.defense.has(player)))
+}
+
+// Returns how much these columns add to the rank of a constant one, by fraction-free elimination.
+fn rank(columns: [List<Int>]) -> Int {
+  var rest = columns.map(values => values.map(value => value - values[0])), found = 0, divisor = 1
+  while rest.pop() is some(pivot) {
+    at = pivot.find_where(value => value != 0) else continue
+    rest = rest.map(other => {
+      List.filled_by(other.size, i => (other[i] * pivot[at] - pivot[i] * other[at]) / divisor)
+    })
+
+    divisor = pivot[at]
+    found += 1
+  }
+
+  found
+}
+
+fn rank_of(season: Season, players: [Player]) -> Int {
+  rank(players.map(player => column(season, player)))
+}
+
+// The data fixes the difference of two effects exactly if forcing them to be equal loses rank.
+fn can_compare(season: Season, a: Player, b: Player) -> Bool {
+  var merged = column(season, a)
+  for at, value in column(season, b) { merged[at] += value }
+  others = season.every_player().filter(player => player != a and player != b)
+  rank(others.map(player => column(season, player)) + [merged])
+    < rank_of(season, season.every_player())
+}
+
+test "a player is named exactly if the others' appearances determine theirs" (seed: Int) {
+  season = season_of(random_rows(seed))
+  findings = findings_of(season)
+  named = findings.groups.map(group => group.players()) + findings.pools
+  everyone = season.every_player()
+  for player in everyone {
+    is_determined =
+      rank_of(season, everyone.filter(other => other != player)) == rank_of(season, everyone)
+    expect named.any(players => players.has(player)) == is_determined
+  }
+}
+
+test "players outside the groups can be compared, unless a pool divides them" (seed: Int) {
+  season = season_of(random_rows(seed))
+  findings = findings_of(season)
+  grouped = findings.groups.flat_map(group => group.players())
+  rest = season.every_player().filter(player => not grouped.has(player))
+  for at, a in rest {
+    for b in rest[..at] {
+      expect can_compare(season, a, b) == findings.pools.all(pool => pool.has(a) == pool.has(b))
+    }
+  }
+}
+
+test "two players share a unit exactly if their columns are equal or opposite" (seed: Int) {
+  season = season_of(random_rows(seed))
+  units =
+    findings_of(season).groups.filter(group => group is :together(_)).map(group => group.players())
+  for a in season.every_player() {
+    for b in 0..a {
+      alike = [column(season, b), column(season, b).map(value => -value)].has(column(season, a))
+      expect units.any(players => players.has(a) and players.has(b)) == alike
+    }
+  }
+}
+
+test "each group is collinear by itself, and its equations are true" (seed: Int) {
+  season = season_of(random_rows(seed))
+  for group in findings_of(season).groups {
+    players = group.players()
+    for player in players {
+      expect rank_of(season, players.filter(other => other != player)) == rank_of(season, players)
+    }
+
+    :linked(linked) = group else continue
+    for equation in linked.equations {
+      var totals = List.filled(season.possession_count(), equation.constant)
+      for player, weight in equation.weights {
+        for at, value in column(season, player) {
+          totals[at] = totals[at].add(weight.mul_int(value))
+        }
+      }
+
+      expect totals.all(total => total.is_zero())
+    }
+  }
+}
