@@ -2,6 +2,8 @@
 import cli
 import io
 import system
+import ./collinearity
+import ./design
 import ./folds
 import ./report
 import ./ridge { Penalty }
@@ -52,13 +54,16 @@ fn analyze(text: Str, options: Options) -> Text uses nothing {
 
   dealt = folds.deal(game_count, fold_count, options.seed)
   estimate = validation.estimate(season, dealt, options.penalties.penalties)
+  findings = collinearity.find(design.products(season, season.every_game()).gram)
   sections = [
     report.summary(season),
     report.penalties(estimate, dealt, options.seed),
-    report.effects(season, estimate.model),
+    report.groups(season, findings.groups),
+    report.pools(season, findings.pools),
+    report.effects(season, estimate.model, findings),
   ]
 
-  sections.join("\n")
+  sections.filter(section => not section.is_empty()).join("\n")
 }
 
 fn run(options: Options) {

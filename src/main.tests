@@ -20,10 +20,15 @@ test "a report that was worked out by hand" with scenarios {
          12            2.250000
     The smallest candidate won, so a smaller one may do better.
 
+    Players the data can't tell apart
+    The penalty, and not the data, decides how each group shares its effect.
+    group 1: a b
+      always on court together, a against b
+
     Effects in points per 100 possessions (baseline 100.00)
     player  effect  possessions
-    a       +66.67            4
-    b       -66.67            4
+    a       +66.67            4  group 1
+    b       -66.67            4  group 1
 
     """
   with_tool(() => {
@@ -51,6 +56,71 @@ test "the seed and the number of folds each change the held-out error" with scen
     })
 
     expect Set.of(errors).size == 3
+  })
+}
+
+// Plays the matchups, such as "a b,c d", in each of two games, beside five well-mixed players.
+fn report_on(matchups: [Text]) -> Text {
+  mixed: List<Text> = ["v w,x y", "v x,w y", "v y,w x", "v z,x y", "x y,v w"]
+  rows = (mixed + matchups).map(matchup => "g1,{matchup},0\ng2,{matchup},0")
+  run_command("- --penalties 1", input: csv_of(rows)).stdout
+}
+
+test "groups are named and explained, and marked beside their effects" with scenarios {
+  with_tool(() => {
+    expect report_on([]).contains("No groups found.\n")
+
+    text = report_on(["a b,v w", "a c,v w", "d e,x y"])
+    expect text.contains("group 1: d e\n  always play together\n")
+    expect text.contains("group 2: a b c\n  in every possession, [a] = [b] + [c]\n")
+    expect text.contains("pool 1: everyone\n")
+    expect text.contains("\na         0.00            4  group 2\n")
+    expect text.contains("\ne         0.00            2  group 1\n")
+    expect text.contains("\nz         0.00            2\n")
+  })
+}
+
+test "an equation can have weights and a constant" with scenarios {
+  with_tool(() => {
+    expect report_on(["a b c,v w x", "a b d,v w x", "a c d,v w x"])
+      .contains(" 2[a] = [b] + [c] + [d]\n")
+    input = csv_of(["g1,a,x,0", "g1,a,y,0", "g2,a,x y,0"])
+    expect run_command("- --penalties 1", input: input).stdout.contains(" 1 = [a]\n")
+  })
+}
+
+fn twelve_partners() -> List<Text> { "bcdefghijklm".char_list().map(partner => "a {partner},v w") }
+
+test "a large group is named in full, and its equations are counted" with scenarios {
+  with_tool(() => {
+    text = report_on(twelve_partners() + List.filled_by(10, extra => "x{extra} x,v w"))
+    expect text.contains("group 1: a b c d e f g h i j k l m\n")
+    expect text.contains("\n  their appearances are tied by 1 exact equation\n")
+  })
+}
+
+// Subtracting [a] = [b] + ... + [m] from the pool's own equation says the same of fewer players.
+test "a relation among most of a pool is reported from the smaller side" with scenarios {
+  with_tool(() => {
+    text = report_on(twelve_partners())
+    expect text.contains("group 1: a v w x y z\n")
+    expect text.contains(" 0 = 2[a] + [v] + [w] + [x] + [y] + [z]\n")
+  })
+}
+
+test "players who never meet the rest of the league are marked as a pool" with scenarios {
+  with_tool(() => {
+    text = report_on(["a,b", "b,c"])
+    expect text.contains("pool 1: a b c\npool 2: everyone who isn't in another pool\n")
+    expect text.contains("\na         0.00            2  pool 1\n")
+    expect report_on(["a v,b w", "b x,a y"]).contains("pool 1: everyone except a b\n")
+  })
+}
+
+test "an ID can't send control characters to the terminal" with scenarios {
+  with_tool(() => {
+    text = report_on(["a\u{1b}c b,v w"])
+    expect text.contains("group 1: a\u{fffd}c b\n") and not text.contains("\u{1b}")
   })
 }
 

@@ -1,9 +1,14 @@
 // Lays out the results as text.
+import printf
 import unicode
+import ./collinearity { Equation, Findings, Group }
 import ./folds { Folds }
 import ./ridge { Model }
-import ./seasons { Season }
+import ./seasons { Player, Season }
 import ./validation { Estimate }
+
+// A larger group's equations would be unreadable, so they're only counted.
+const max_players_for_equations = 12
 
 pub fn summary(season: Season) -> Text {
   possessions = season.possession_count()
@@ -36,14 +41,107 @@ fn advice(estimate: Estimate) -> Text {
   }
 }
 
-pub fn effects(season: Season, model: Model) -> Text {
+pub fn groups(season: Season, found: [Group]) -> Text {
+  var text = "Players the data can't tell apart\n"
+  if found.is_empty() { return text + "No groups found.\n" }
+
+  text.add("The penalty, and not the data, decides how each group shares its effect.\n")
+  for at, group in found {
+    text.add("group {at + 1}: {names(season, group.players())}\n")
+    for line in explanation(season, group) { text.add("  {line}\n") }
+  }
+
+  text
+}
+
+fn explanation(season: Season, group: Group) -> List<Text> {
+  match group {
+    :together(unit) if unit.opponents.is_empty() => ["always play together"]
+    :together(unit) => [
+      "always on court together, {names(season, unit.side)} against {names(season, unit.opponents)}",
+    ]
+    :linked(linked) if linked.players.size > max_players_for_equations => [
+      "their appearances are tied by {linked.equations.size.with_noun("exact equation", "exact equations")}",
+    ]
+    :linked(linked) =>
+      linked.equations.map(equation => "in every possession, {equation_text(season, equation)}")
+  }
+}
+
+// Moves the negative terms to the left, so that no weight needs a sign. The brackets keep an ID
+// that's a number from looking like a weight.
+fn equation_text(season: Season, equation: Equation) -> Text {
+  var left = List<Text>(), right = List<Text>()
+  for player, weight in equation.weights {
+    factor = if weight.magnitude.to_u64() == 1 { "" } else { "{weight.magnitude}" }
+    edit side = if weight.negative { left } else { right }
+    side.push("{factor}[{names(season, [player])}]")
+  }
+
+  if not equation.constant.is_zero() {
+    edit side = if equation.constant.negative { left } else { right }
+    side.push("{equation.constant.magnitude}")
+  }
+
+  [left, right].map(terms => if terms.is_empty() { "0" } else { terms.join(" + ") }).join(" = ")
+}
+
+pub fn pools(season: Season, found: [List<Player>]) -> Text {
+  if found.is_empty() { return "" }
+
+  var text = "Pools whose level the data can't fix\n"
+    + "Adding the same amount to everyone in a pool fits as well, so compare only within a pool.\n"
+  for at, pool in found {
+    text.add("pool {at + 1}: {pool_members(season, pool, found)}\n")
+  }
+
+  text
+}
+
+fn pool_members(season: Season, pool: [Player], all_pools: [List<Player>]) -> Text {
+  if not is_most_of_league(season, pool) { return names(season, pool) }
+
+  others = season.every_player().filter(player => not pool.has(player))
+  if others.is_empty() { return "everyone" }
+  if others.all(player => all_pools.any(other => other.has(player))) {
+    return "everyone who isn't in another pool"
+  }
+
+  "everyone except {names(season, others)}"
+}
+
+fn is_most_of_league(season: Season, pool: [Player]) -> Bool { 2 * pool.size > season.players.size }
+
+fn names(season: Season, players: [Player]) -> Text {
+  players.map(player => printf.replace_control_chars(season.players[player])).join(" ")
+}
+
+// Returns the groups and pools to mention beside each player's effect.
+fn cautions(season: Season, findings: Findings) -> List<Text> {
+  var labels = List.filled(season.players.size, List<Text>())
+  for at, group in findings.groups {
+    for player in group.players() { labels[player].push("group {at + 1}") }
+  }
+
+  for at, pool in findings.pools {
+    if is_most_of_league(season, pool) { continue }
+    for player in pool { labels[player].push("pool {at + 1}") }
+  }
+
+  labels.map(own => own.join(", "))
+}
+
+pub fn effects(season: Season, model: Model, findings: Findings) -> Text {
   // Ranking by what's printed keeps rounding noise from ordering players whose effects are equal.
   printed = model.effects.map(effect => per_hundred(effect))
   ranking = season.every_player().sorted_by(player => -printed[player])
   appearances = season.appearances()
+  notes = cautions(season, findings)
   var rows: List<List<Text>> = [["player", "effect", "possessions"]]
   for player in ranking {
-    rows.push([season.players[player], signed(printed[player]), "{appearances[player]}"])
+    var row: List<Text> = [season.players[player], signed(printed[player]), "{appearances[player]}"]
+    if not notes[player].is_empty() { row.push(notes[player]) }
+    rows.push(row)
   }
 
   "Effects in points per 100 possessions (baseline {per_hundred(model.baseline).to_fixed(2)})\n"
