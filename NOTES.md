@@ -8,6 +8,10 @@
 - **Is the whole league a collinear group?** With five a side, everyone's appearances add up to
   zero, so strictly it always is. Calling that one group would hide the ones that matter, so the
   report names it as a *pool*, and goes on to name the groups inside it.
+- **Which side of a relation is the group?** Inside a pool, any relation among some players implies
+  one among the rest. The largest set of players who can all be compared with each other is left out
+  of the groups, and the others are named. If that's a tie, the whole pool is named as a group.
+  Players who are always on court together are named in either case.
 
 ## Rules that must always hold
 1. A game is never split between fitting and validation, and each game is held out exactly once.
@@ -16,3 +20,21 @@
 4. Players whose appearances are exactly collinear are named, and those who are only nearly so aren't.
 5. The same data and seed give the same report, in whatever order the rows come.
 6. A row that can't be understood stops the run. It's never skipped or guessed at.
+
+## Other rules
+- Columns are found by name, in any order or case, and other columns are ignored.
+- Spaces around a cell are dropped. Otherwise IDs are compared exactly, so `7` and `07` differ.
+- A game's rows needn't be adjacent. A repeated row is another possession.
+- Each side has one or more players, and the sides may differ in size. No player is in a row twice.
+- A player ID can't contain `,`, `;` or `|`, since that's probably a lineup with the wrong separator.
+- There must be at least two games, and at least as many games as `--folds`.
+- Penalties are positive, and a repeated one counts once. One below 1e-11 times the busiest player's
+  possessions stops the run, since rounding would decide the effects.
+- A tie in held-out error goes to the larger penalty. The report says if the smallest or largest
+  candidate won, unless all of them tied.
+- A player who is only in held-out games is predicted to have no effect.
+- Players are ranked by their printed effect, and then by ID as text.
+- Players who are always on court together may also be in a wider group, whose equations use the
+  first of them. A group of more than 12 is named in full, but its equations are only counted.
+- A pool of more than half the players is described by who it leaves out, and isn't marked beside
+  their effects.

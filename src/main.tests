@@ -36,6 +36,20 @@ test "a report that was worked out by hand" with scenarios {
   })
 }
 
+const scrimmages: [u8] = embed "../examples/scrimmages.csv"
+
+// The error was recorded from a run, to catch any change in how a seed deals the games.
+test "the README's example" with scenarios {
+  with_tool(() => {
+    write_file("scrimmages.csv", scrimmages)
+    text = run_command("scrimmages.csv --penalties 1,10,30,100,1000 --seed 7").stdout
+    expect text.contains("(5 folds, seed 7)\n")
+    expect text.contains(" 30            1.210314  chosen\n")
+    expect text.contains("group 1: p01 p02\n  always play together\n")
+    expect text.contains("group 2: p03 p04 p05\n  in every possession, [p03] = [p04] + [p05]\n")
+  })
+}
+
 test "the order of the rows and of the candidates doesn't matter" (seed: Int) with scenarios {
   rows = random_rows(seed)
   var rng = random.new(seed)
