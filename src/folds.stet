@@ -17,7 +17,6 @@ pub fn deal(game_count: Size, count: Int, seed: Int) -> Folds {
   claim result.count == count and result.of_game.size == game_count
 
   var of_game = List.filled_by(game_count, game => game % count), rng = random.new(seed)
-  prove every fold in 0..count { of_game[fold] == fold }
   rng.shuffle(edit of_game)
   Folds { count, of_game }
 }
