@@ -1,4 +1,4 @@
-import ./samples { random_rows, season_of }
+import ./samples { League, season_of }
 import ./seasons { Season }
 
 fn findings_of(season: Season) -> Findings {
@@ -81,8 +81,10 @@ fn column(season: Season, player: Player) -> List<Int> {
 }
 
 // Returns how much these columns add to the rank of a constant one, by fraction-free elimination.
+// Each entry is a minor of X, so with five a side, a product of two fits for up to 35 players.
 fn rank(columns: [List<Int>]) -> Int {
-  var rest = columns.map(values => values.map(value => value - values[0])), found = 0, divisor = 1
+  var rest = columns.map(values => values.map(value => i128(value - values[0])))
+  var found = 0, divisor = i128(1)
   while rest.pop() is some(pivot) {
     at = pivot.find_where(value => value != 0) else continue
     rest = rest.map(other => {
@@ -110,7 +112,7 @@ fn can_compare(season: Season, a: Player, b: Player) -> Bool {
 }
 
 test "a player is named exactly if the others' appearances determine theirs" (seed: Int) {
-  season = season_of(random_rows(seed))
+  season = season_of(each(League.all).rows(seed))
   findings = findings_of(season)
   named = findings.groups.map(group => group.players()) + findings.pools
   everyone = season.every_player()
@@ -122,7 +124,7 @@ test "a player is named exactly if the others' appearances determine theirs" (se
 }
 
 test "players outside the groups can be compared, unless a pool divides them" (seed: Int) {
-  season = season_of(random_rows(seed))
+  season = season_of(each(League.all).rows(seed))
   findings = findings_of(season)
   grouped = findings.groups.flat_map(group => group.players())
   rest = season.every_player().filter(player => not grouped.has(player))
@@ -134,7 +136,7 @@ test "players outside the groups can be compared, unless a pool divides them" (s
 }
 
 test "two players share a unit exactly if their columns are equal or opposite" (seed: Int) {
-  season = season_of(random_rows(seed))
+  season = season_of(each(League.all).rows(seed))
   units =
     findings_of(season).groups.filter(group => group is :together(_)).map(group => group.players())
   for a in season.every_player() {
@@ -146,7 +148,7 @@ test "two players share a unit exactly if their columns are equal or opposite" (
 }
 
 test "each group is collinear by itself, and its equations are true" (seed: Int) {
-  season = season_of(random_rows(seed))
+  season = season_of(each(League.all).rows(seed))
   for group in findings_of(season).groups {
     players = group.players()
     for player in players {
@@ -165,4 +167,19 @@ test "each group is collinear by itself, and its equations are true" (seed: Int)
       expect totals.all(total => total.is_zero())
     }
   }
+}
+
+test "the drawn five-a-side seasons have every kind of finding" {
+  found = List.filled_by(100, seed => findings_of(season_of(League.five_a_side.rows(seed))))
+  for pool_count in 0..=2 {
+    expect found.any(findings => findings.pools.size == pool_count)
+  }
+
+  expect found.any(findings => findings.groups.is_empty())
+
+  groups = found.flat_map(findings => findings.groups)
+  expect groups.any(group => group is :together(unit) and unit.opponents.is_empty())
+  expect groups.any(group => group is :together(unit) and not unit.opponents.is_empty())
+  expect groups.any(group => group is :linked(linked) and linked.players.size == 3)
+  expect groups.any(group => group is :linked(linked) and linked.players.size > 12)
 }

@@ -1,7 +1,7 @@
 // These tests run the real main on a simulated machine.
 import random
 import server/scenarios { CommandResult, run_command, write_file }
-import ./samples { csv_of, random_rows }
+import ./samples { League, csv_of }
 
 fn with_tool(scene: fn()) {
   duel = csv_of(["g1,a,b,3", "g1,b,a,-1", "g2,a,b,3", "g2,b,a,-1"])
@@ -51,7 +51,7 @@ test "the README's example" with scenarios {
 }
 
 test "the order of the rows and of the candidates doesn't matter" (seed: Int) with scenarios {
-  rows = random_rows(seed)
+  rows = each(League.all).rows(seed)
   var rng = random.new(seed)
   shuffled = rng.sample(rows, rows.size)
   with_tool(() => {

@@ -1,4 +1,4 @@
-import ./samples { is_close, random_rows, season_of }
+import ./samples { League, is_close, season_of }
 
 fn fit_all(season: seasons.Season, penalty: Penalty) -> Model {
   fit(design.products(season, season.every_game()), penalty)
@@ -13,7 +13,7 @@ test "a fit that was worked out by hand" {
 
 // The objective is strictly convex, so it's least exactly where every slope is zero.
 test "no change to the baseline or to an effect would improve the fit" (seed: Int) {
-  season = season_of(random_rows(seed))
+  season = season_of(each(League.all).rows(seed))
   for penalty in [0.001, 1.0, 2000.0] {
     model = fit_all(season, penalty)
     var baseline_slope = 0.0, slopes = model.effects.map(effect => penalty * effect)

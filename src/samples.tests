@@ -6,9 +6,18 @@ pub fn csv_of(rows: [Text]) -> Text { "game,offense,defense,margin\n{rows.join("
 
 pub fn season_of(rows: [Text]) -> Season { seasons.parse(csv_of(rows)) }
 
+pub type League = small | five_a_side
+
+pub fn League.rows(self, seed: Int) -> List<Text> {
+  match self {
+    :small => small_rows(seed)
+    :five_a_side => five_a_side_rows(seed)
+  }
+}
+
 // Returns the rows of 2 to 7 games. They have few players and possessions, so that collinear
 // players are common. About half of the seasons have sides of unequal sizes.
-pub fn random_rows(seed: Int) -> List<Text> {
+fn small_rows(seed: Int) -> List<Text> {
   var rng = random.new(seed), rows = List<Text>()
   var players = List.filled_by(4 + rng.below(5), player => "p{player}")
   has_equal_sides = rng.chance(0.5)
@@ -18,6 +27,54 @@ pub fn random_rows(seed: Int) -> List<Text> {
       offense = players.first_items(1 + rng.below(2))
       defense = players.last_items(if has_equal_sides { offense.size } else { 1 + rng.below(2) })
       rows.push("g{game},{offense.join(" ")},{defense.join(" ")},{rng.between(-1, 4)}")
+    }
+  }
+
+  rows
+}
+
+// How a team uses the first players on its roster: freely, with two who only play together, or with
+// a star who always has one of two partners.
+type Habit = free | pair | star
+
+data Team { roster: List<Text>, habit: Habit }
+
+fn Team.lineup(self, edit rng: random.Rng) -> List<Text> {
+  (fixed, others): (List<Text>, List<Text>) = match @habit {
+    :free => ([], @roster)
+    :pair => (@roster[..2], @roster[2..])
+    :star => ([@roster[0], @roster[1 + rng.below(2)]], @roster[3..])
+  }
+
+  if others.size >= 5 and rng.chance(0.5) { return rng.sample(others, 5) }
+  fixed + rng.sample(others, 5 - fixed.size)
+}
+
+// Returns the rows of 2 to 11 games among 2 to 4 teams, with 12 to 32 players on their rosters.
+// Some seasons have fewer lineups than players, two leagues that never meet, or a short-handed
+// side. The IDs are numbers, whose order as text is neither their order as numbers nor that of the
+// teams.
+fn five_a_side_rows(seed: Int) -> List<Text> {
+  var rng = random.new(seed), rows = List<Text>()
+  var ids = List.filled_by(32, number => "{number}")
+  rng.shuffle(edit ids)
+  teams = List.filled_by(2 + rng.below(3), team => Team {
+    roster: ids[8 * team..][..6 + rng.below(3)],
+    habit: Habit.all[rng.below(3)],
+  })
+
+  has_two_leagues = teams.size == 4 and rng.chance(0.5)
+  short_handed_chance = if rng.chance(0.25) { 0.1 } else { 0.0 }
+  max_stints = 1 + rng.below(8)
+  for game in 0..2 + rng.below(10) {
+    playing = rng.sample(if has_two_leagues { teams[game % 2 * 2..][..2] } else { teams }, 2)
+    for _ in 0..1 + rng.below(max_stints) {
+      var offense = playing[0].lineup(edit rng), defense = playing[1].lineup(edit rng)
+      if rng.chance(short_handed_chance) { defense.truncate(4) }
+      for _ in 0..1 + rng.below(2) {
+        rows.push("g{game},{offense.join(" ")},{defense.join(" ")},{rng.between(-1, 4)}")
+        swap(edit offense, edit defense)
+      }
     }
   }
 

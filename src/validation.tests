@@ -1,4 +1,4 @@
-import ./samples { is_close, random_rows, season_of }
+import ./samples { League, is_close, season_of }
 import ./seasons { Possession }
 
 // The model keeps the baseline as its last weight.
@@ -40,7 +40,7 @@ fn plain_fit(possessions: [Possession], player_count: Size, penalty: F64) -> Lis
 }
 
 test "the scores and the final fit match a model that refits for each game" (seed: Int, extra: u8) {
-  season = season_of(random_rows(seed))
+  season = season_of(each(League.all).rows(seed))
   players = season.players.size
   everything = season.games.flat_map(game => game.possessions)
   dealt = folds.deal(season.games.size, 2 + Int(extra) % (season.games.size - 1), seed)
