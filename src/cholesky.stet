@@ -1,24 +1,12 @@
 // Solves symmetric, positive definite systems of linear equations.
 import math
 
-// Solves A x = `target`, where `triangle[i]` holds row i of A as far as the diagonal. Returns none
-// if A isn't positive definite, as far as floats can tell.
-pub fn solve(take triangle: List<List<F64>>, target: [F64]) -> List<F64>? {
-  require triangle.size == target.size
+// The lower triangle L for which A = L L'.
+pub type Factor { lower: List<List<F64>> }
 
-  lower = try factor(triangle)
-  var x = copy target
-  for i, row in lower { x[i] = (x[i] - math.dot(row[..i], x[..i])) / row[i] }
-  for i, row in reverse lower {
-    x[i] /= row[i]
-    for j in 0..i { x[j] -= row[j] * x[i] }
-  }
-
-  x
-}
-
-// Returns the lower triangle L for which A = L L'.
-simd fn factor(take rows: List<List<F64>>) -> List<List<F64>>? {
+// `rows[i]` holds row i of A as far as the diagonal. Returns none if A isn't positive definite, as
+// far as floats can tell.
+pub simd fn factor(take rows: List<List<F64>>) -> Factor? {
   for i in 0..rows.size {
     for j in 0..i {
       rows[i][j] = (rows[i][j] - math.dot(rows[i][..j], rows[j][..j])) / rows[j][j]
@@ -29,8 +17,22 @@ simd fn factor(take rows: List<List<F64>>) -> List<List<F64>>? {
     rows[i][i] = pivot.sqrt()
   }
 
-  rows
+  Factor { lower: rows }
 }
 
-expect solve([[4.0], [2.0, 10.0], [-2.0, 2.0, 6.0]], [2.0, 28.0, 20.0]) == [1.0, 2.0, 3.0]
-expect solve([[1.0], [1.0, 1.0]], [1.0, 1.0]) is none
+// Solves A x = `target`.
+pub fn Factor.solve(self, target: [F64]) -> List<F64> {
+  require @lower.size == target.size
+
+  var x = copy target
+  for i, row in @lower { x[i] = (x[i] - math.dot(row[..i], x[..i])) / row[i] }
+  for i, row in reverse @lower {
+    x[i] /= row[i]
+    for j in 0..i { x[j] -= row[j] * x[i] }
+  }
+
+  x
+}
+
+expect factor([[4.0], [2.0, 10.0], [-2.0, 2.0, 6.0]])?.solve([2.0, 28.0, 20.0]) == [1.0, 2.0, 3.0]
+expect factor([[1.0], [1.0, 1.0]]) is none

@@ -1,5 +1,6 @@
 // Ridge regression. A fit minimizes the sum of the squared errors, plus the penalty times the sum
 // of the squared effects. The baseline isn't penalized.
+import math
 import ./cholesky
 import ./design { Products }
 import ./seasons { Possession }
@@ -16,6 +17,11 @@ pub data PenaltyTooSmall { penalty: Penalty }
 // than this many times as large, a float keeps fewer than five of its digits.
 const max_appearances_per_penalty = 1e11
 
+// A fit is done when a correction changes no number by more than this share of the largest, or of
+// one point. Each gains about five digits at the smallest penalty, so a few are enough.
+const tolerance = 1e-12
+const max_corrections = 20
+
 pub fn fit(products: Products, penalty: Penalty) -> Model {
   require products.gram[0][0] > 0  // That's the number of possessions.
 
@@ -30,9 +36,44 @@ pub fn fit(products: Products, penalty: Penalty) -> Model {
     triangle.push(row)
   }
 
-  solution = cholesky.solve(triangle, products.moments.map(moment => F64(moment)))
-    else fail PenaltyTooSmall { penalty }
-  Model { baseline: solution[0], effects: solution[1..] }
+  factor = cholesky.factor(triangle) else fail PenaltyTooSmall { penalty }
+
+  // Iterative refinement: solve again for what rounding left over. With a small penalty, the first
+  // solution can be wrong in the digits that are printed.
+  var solution = factor.solve(products.moments.map(moment => F64(moment)))
+  for _ in 0..max_corrections {
+    correction = factor.solve(residuals(products, penalty, solution))
+    var largest = 1.0
+    for column, change in correction {
+      solution[column] += change
+      largest = max(largest, solution[column].abs())
+    }
+
+    if correction.all(change => change.abs() <= tolerance * largest) {
+      return Model { baseline: solution[0], effects: solution[1..] }
+    }
+  }
+
+  fail PenaltyTooSmall { penalty }
+}
+
+// Returns how far `solution` is from satisfying each normal equation. The terms nearly cancel, so
+// they're added up exactly, and only the total is rounded.
+fn residuals(products: Products, penalty: Penalty, solution: [F64]) -> List<F64> {
+  List.filled_by(solution.size, column => {
+    // A moment can have more bits than a float, but each of these parts fits in one.
+    moment = products.moments[column]
+    var total = math.ExactSum.new()
+    total.add_product(F64(moment / (1 << 53)), F64(1 << 53))
+    total.add(F64(moment % (1 << 53)))
+
+    if column > 0 { total.add_product(-penalty, solution[column]) }
+    for other, count in products.gram[column] {
+      if count != 0 { total.add_product(-F64(count), solution[other]) }
+    }
+
+    total.value()
+  })
 }
 
 pub fn Model.predict(self, possession: Possession) -> F64 {

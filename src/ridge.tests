@@ -1,3 +1,4 @@
+import ./plain
 import ./samples { League, is_close, season_of }
 
 fn fit_all(season: seasons.Season, penalty: Penalty) -> Model {
@@ -49,4 +50,37 @@ test "a penalty that rounding would swallow is refused" {
 test "the largest margins don't overflow" {
   row = "g,a,b,{Int.max_value()}"
   expect is_close(fit_all(season_of([row, row, row]), 1.0).baseline / F64(Int.max_value()), 1.0)
+}
+
+// Compares a fit with the exact one, to 13 digits of its largest number.
+fn expect_exact_fit(lines: [Text], penalty: Penalty) {
+  rows = plain.rows_of(lines)
+  expected = plain.exact_fit(rows, plain.players_in(rows), penalty)
+  largest = expected.map(weight => weight.abs()).max() else 0.0
+  model = fit_all(season_of(lines), penalty)
+  for at, weight in model.effects + [model.baseline] {
+    expect (weight - expected[at]).abs() <= 1e-13 * largest
+  }
+}
+
+test "the largest penalty is accepted, even if it leaves nothing but tiny numbers" {
+  model = fit_all(season_of(["g,a,b,1", "g,a,c,0", "g,b,a,-1"]), F64.max_value())
+  expect (model.effects + [model.baseline]).all(weight => weight.abs() < 1e-300)
+}
+
+test "the smallest accepted penalty gives the exact fit" (seed: Int) {
+  lines = each(League.all).rows(seed)
+  expect_exact_fit(lines, plain.smallest_penalty(plain.rows_of(lines)))
+}
+
+// Rounding these margins' totals would look like evidence about what only the penalty decides.
+test "the fit is exact for margins that a float can't hold" {
+  lines: List<Text> = [
+    "g,a,b,{Int.max_value()}",
+    "g,a,b,{Int.max_value() - 700}",
+    "g,b,c,{Int.min_value() / 3}",
+    "g,c,a,1",
+  ]
+
+  expect_exact_fit(lines, each(3e-11, 1.0))
 }

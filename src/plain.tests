@@ -1,0 +1,89 @@
+// A slow, plain model of a season. It works on the rows' text, and shares no code with the program.
+import big { Integer }
+
+pub data Row { game: Text, offense: List<Text>, defense: List<Text>, margin: Int }
+
+// Reads rows such as "g1,a b,c d,2".
+pub fn rows_of(lines: [Text]) -> List<Row> {
+  lines.map(line => {
+    cells = line.split(',').list()
+    Row {
+      game: cells[0],
+      offense: cells[1].words().map(id => "{id}"),
+      defense: cells[2].words().map(id => "{id}"),
+      margin: cells[3].to_int() else panic("the margin isn't a number"),
+    }
+  })
+}
+
+pub fn players_in(rows: [Row]) -> List<Text> {
+  Set.of(rows.flat_map(row => row.offense + row.defense)).keys().sorted()
+}
+
+pub fn Row.sign(self, player: Text) -> Int { Int(@offense.has(player)) - Int(@defense.has(player)) }
+
+pub fn possessions_of(player: Text, rows: [Row]) -> Int { rows.count(row => row.sign(player) != 0) }
+
+// The limit that NOTES.md gives.
+pub fn smallest_penalty(rows: [Row]) -> F64 {
+  busiest = players_in(rows).map(player => possessions_of(player, rows)).max() else 0
+  "{busiest}e-11".to_float() else panic("that's a number")
+}
+
+// Returns each player's effect and then the baseline. Nothing is rounded until the last division.
+pub fn exact_fit(rows: [Row], players: [Text], penalty: F64) -> List<F64> {
+  // A float is a whole number over a power of two, so the equations can be scaled to integers.
+  var numerator = penalty, shift = 0
+  while numerator != numerator.floor() {
+    numerator *= 2.0
+    shift += 1
+  }
+
+  size = players.size + 1
+  var sums = List.filled(size, List.filled(size + 1, i128(0)))
+  for row in rows {
+    values = players.map(player => row.sign(player)) + [1, row.margin]
+    for i in 0..size {
+      for j in 0..=size { sums[i][j] += i128(values[i]) * values[j] }
+    }
+  }
+
+  var equations = sums.map(row => row.map(sum => Integer.from_i128(sum).shl(shift)))
+  ridge = Integer.from_float(numerator) else panic("the penalty is finite")
+  for i in 0..players.size { equations[i][i] = equations[i][i].add(ridge) }
+  solve(equations)
+}
+
+// Fraction-free elimination, with the targets in the last column. The last pivot is the
+// determinant, and by Cramer's rule each unknown is a whole number over that.
+fn solve(take equations: List<List<Integer>>) -> List<F64> {
+  size = equations.size
+  var previous = Integer.from_int(1)
+  for at in 0..size {
+    pivot = equations[at]
+    for edit other in equations[at + 1..] {
+      for j in at + 1..=size {
+        other[j] = divide(other[j].mul(pivot[at]).sub(other[at].mul(pivot[j])), previous)
+      }
+    }
+
+    previous = pivot[at]
+  }
+
+  var numerators = List.filled(size, Integer.from_int(0))
+  for at, equation in reverse equations {
+    var rest = equation[size].mul(previous)
+    for j in at + 1..size { rest = rest.sub(equation[j].mul(numerators[j])) }
+    numerators[at] = divide(rest, equation[at])
+  }
+
+  numerators.map(numerator => numerator.divide_to_float(previous) else panic("it's finite"))
+}
+
+fn divide(number: Integer, divisor: Integer) -> Integer {
+  division = number.div_rem_truncated(divisor) else panic("no pivot is zero")
+  if not division.remainder.is_zero() { panic("every division here is exact") }
+  division.quotient
+}
+
+expect exact_fit(rows_of(["g,a,b,3", "g,b,a,-1"]), ["a", "b"], 4.0) == [0.5, -0.5, 1.0]
