@@ -30,8 +30,8 @@
 - There must be at least two games, and at least as many games as `--folds`.
 - Penalties are positive, and a repeated one counts once. One below 1e-11 times the busiest player's
   possessions stops the run, since rounding would decide the effects.
-- A tie in held-out error goes to the larger penalty. The report says if the smallest or largest
-  candidate won, unless all of them tied.
+- Held-out errors are kept to about 12 digits, and a tie goes to the larger penalty. The report says
+  if the smallest or largest candidate won, unless all of them tied.
 - A player who is only in held-out games is predicted to have no effect.
 - Players are ranked by their printed effect, and then by ID as text.
 - Players who are always on court together may also be in a wider group, whose equations use the

@@ -23,7 +23,7 @@ pub fn estimate(season: Season, dealt: Folds, candidates: [Penalty]) -> Estimate
     parallel.filled_by(dealt.count, fold => held_out_errors(season, dealt.split(fold), penalties))
   scores = List.filled_by(penalties.size, at => Score {
     penalty: penalties[at],
-    error: by_fold.sum(errors => errors[at]) / F64(season.possession_count()),
+    error: without_noise(by_fold.sum(errors => errors[at]) / F64(season.possession_count())),
   })
 
   penalty = best(scores).penalty
@@ -48,6 +48,15 @@ fn held_out_errors(season: Season, split: Split, penalties: [Penalty]) -> List<F
 fn squared_error(model: Model, game: Game) -> F64 {
   game.possessions.sum(possession => (F64(possession.margin) - model.predict(possession)).powi(2))
 }
+
+// Keeps 40 bits, or about 12 digits, so that rounding doesn't choose between errors that are equal.
+fn without_noise(error: F64) -> F64 {
+  (fraction, exponent) = error.frexp()
+  fraction.ldexp(40).round().ldexp(exponent - 40)
+}
+
+expect without_noise(0.1 + 0.2) == without_noise(0.3)
+expect without_noise(0.3) < without_noise(0.300_000_000_001)
 
 // A tie goes to the larger penalty, which claims less about the players.
 fn best(scores: [Score]) -> Score {

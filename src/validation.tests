@@ -100,3 +100,18 @@ test "a tie goes to the larger penalty" {
   season = season_of(["g1,a,b,0", "g2,b,a,0"])
   expect estimate(season, folds.deal(2, 2, 0), [1.0, 100.0, 10.0]).penalty == 100.0
 }
+
+// In each season, fractions give all three penalties the same error.
+test "rounding doesn't break a tie" {
+  lines: Str = each(
+    "g1,b,a,0;g1,c,a,0;g2,c,b,3;g2,a,c,3",
+    "g1,e a,b c,3;g1,c,b,3;g2,b,e,2;g2,b,e,0",
+    "g1,d c,b a,0;g2,a d,c b,2;g2,a d,c b,3;g2,a,d,2",
+    "g1,c b,d a,2;g1,c,b,1;g1,c b,d a,2;g2,b,c,3",
+  )
+
+  season = season_of(lines.split(';').map(line => "{line}"))
+  found = estimate(season, folds.deal(2, 2, 0), [1.0, 3.0, 10.0])
+  expect found.scores.all(score => score.error == found.scores[0].error)
+  expect found.penalty == 10.0
+}
