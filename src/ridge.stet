@@ -17,6 +17,13 @@ pub data PenaltyTooSmall { penalty: Penalty }
 // than this many times as large, a float keeps fewer than five of its digits.
 const max_appearances_per_penalty = 1e11
 
+pub fn check_penalty(products: Products, penalty: Penalty) {
+  for column in 1..products.gram.size {
+    limit = F64(products.gram[column][column]) / max_appearances_per_penalty
+    if penalty < limit { fail PenaltyTooSmall { penalty } }
+  }
+}
+
 // A fit is done when a correction changes no number by more than this share of the largest, or of
 // one point. Each gains about five digits at the smallest penalty, so a few are enough.
 const tolerance = 1e-12
@@ -25,14 +32,11 @@ const max_corrections = 20
 pub fn fit(products: Products, penalty: Penalty) -> Model {
   require products.gram[0][0] > 0  // That's the number of possessions.
 
+  check_penalty(products, penalty)
   var triangle = List<List<F64>>()
   for column, counts in products.gram {
     var row = counts[..=column].map(count => F64(count))
-    if column > 0 {
-      if row[column] / max_appearances_per_penalty > penalty { fail PenaltyTooSmall { penalty } }
-      row[column] += penalty
-    }
-
+    if column > 0 { row[column] += penalty }
     triangle.push(row)
   }
 

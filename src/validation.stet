@@ -26,12 +26,13 @@ pub fn estimate(season: Season, dealt: Folds, candidates: [Penalty]) -> Estimate
     error: without_noise(by_fold.sum(errors => errors[at]) / F64(season.possession_count())),
   })
 
+  // A fold has fewer possessions than the season, so it may have accepted a penalty that's too
+  // small.
+  products = design.products(season, season.every_game())
+  ridge.check_penalty(products, penalties[0])
+
   penalty = best(scores).penalty
-  Estimate {
-    scores,
-    penalty,
-    model: ridge.fit(design.products(season, season.every_game()), penalty),
-  }
+  Estimate { scores, penalty, model: ridge.fit(products, penalty) }
 }
 
 // Returns the total squared error of the held-out games, for each penalty.

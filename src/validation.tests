@@ -1,3 +1,4 @@
+import ./plain
 import ./samples { League, is_close, season_of }
 import ./seasons { Possession }
 
@@ -114,4 +115,22 @@ test "rounding doesn't break a tie" {
   found = estimate(season, folds.deal(2, 2, 0), [1.0, 3.0, 10.0])
   expect found.scores.all(score => score.error == found.scores[0].error)
   expect found.penalty == 10.0
+}
+
+test "a penalty just below the limit is refused, and one at the limit isn't" (seed: Int) {
+  lines = each(League.all).rows(seed)
+  season = season_of(lines)
+  dealt = folds.deal(season.games.size, 2, seed)
+  limit = plain.smallest_penalty(plain.rows_of(lines))
+  expect estimate(season, dealt, [1.0, limit]).scores[0].penalty == limit
+
+  below = limit.nextafter(0.0)
+  expect estimate(season, dealt, [1.0, below]) fails ridge.PenaltyTooSmall(e) and e.penalty == below
+}
+
+// Each fold has half the possessions, so no fit that's made would notice.
+test "a penalty below the limit is refused even if it would lose" {
+  season = season_of(["g1,a,b,3", "g1,b,a,0", "g2,a,b,0", "g2,b,a,3"])
+  expect estimate(season, folds.deal(2, 2, 0), [4e-11, 1.0]).penalty == 1.0
+  expect estimate(season, folds.deal(2, 2, 0), [3e-11, 1.0]) fails ridge.PenaltyTooSmall { .. }
 }
