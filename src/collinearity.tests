@@ -1,3 +1,4 @@
+import ./plain { rank }
 import ./samples { League, season_of }
 import ./seasons { Season }
 
@@ -78,24 +79,6 @@ test "a pool with too few lineups to have a core is one group" {
 fn column(season: Season, player: Player) -> List<Int> {
   possessions = season.games.flat_map(game => game.possessions)
   possessions.map(each => Int(each.offense.has(player)) - Int(each.defense.has(player)))
-}
-
-// Returns how much these columns add to the rank of a constant one, by fraction-free elimination.
-// Each entry is a minor of X, so with five a side, a product of two fits for up to 35 players.
-fn rank(columns: [List<Int>]) -> Int {
-  var rest = columns.map(values => values.map(value => i128(value - values[0])))
-  var found = 0, divisor = i128(1)
-  while rest.pop() is some(pivot) {
-    at = pivot.find_where(value => value != 0) else continue
-    rest = rest.map(other => {
-      List.filled_by(other.size, i => (other[i] * pivot[at] - pivot[i] * other[at]) / divisor)
-    })
-
-    divisor = pivot[at]
-    found += 1
-  }
-
-  found
 }
 
 fn rank_of(season: Season, players: [Player]) -> Int {

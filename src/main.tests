@@ -1,6 +1,8 @@
 // These tests run the real main on a simulated machine.
 import random
 import server/scenarios { CommandResult, run_command, write_file }
+import ./plain
+import ./read_back
 import ./samples { League, csv_of }
 
 fn with_tool(scene: fn()) {
@@ -60,6 +62,26 @@ test "the order of the rows and of the candidates doesn't matter" (seed: Int) wi
     expect run_command("- --penalties 10,1 --folds 2 --seed {seed}", input: csv_of(shuffled))
       == first
   })
+}
+
+// Runs the command on the rows in a shuffled order, and checks all that it prints.
+fn expect_true_report(lines: [Text], penalties: [F64], seed: Int) {
+  var rng = random.new(seed)
+  input = csv_of(rng.sample(lines, lines.size))
+  list = penalties.map(penalty => "{penalty}").join(",")
+  ran = run_command("- --penalties {list} --folds 2 --seed {seed}", input: input)
+  expect ran.exit_code == 0
+  read_back.expect_report(ran.stdout, plain.rows_of(lines), penalties, seed)
+}
+
+test "all that the report says is true of the rows" (seed: Int) with scenarios {
+  lines = each(League.all).rows(seed)
+  with_tool(() => expect_true_report(lines, [0.5, 4.0, 30.0], seed))
+}
+
+test "the report is true at the smallest accepted penalty" (seed: Int) with scenarios {
+  lines = each(League.all).rows(seed)
+  with_tool(() => expect_true_report(lines, [plain.smallest_penalty(plain.rows_of(lines))], seed))
 }
 
 test "the seed and the number of folds each change the held-out error" with scenarios {

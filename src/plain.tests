@@ -24,6 +24,26 @@ pub fn Row.sign(self, player: Text) -> Int { Int(@offense.has(player)) - Int(@de
 
 pub fn possessions_of(player: Text, rows: [Row]) -> Int { rows.count(row => row.sign(player) != 0) }
 
+pub fn column(player: Text, rows: [Row]) -> List<Int> { rows.map(row => row.sign(player)) }
+
+// Returns how much these columns add to the rank of a constant one, by fraction-free elimination.
+// Each entry is a minor of X, so with five a side, a product of two fits for up to 35 players.
+pub fn rank(columns: [List<Int>]) -> Int {
+  var rest = columns.map(values => values.map(value => i128(value - values[0])))
+  var found = 0, divisor = i128(1)
+  while rest.pop() is some(pivot) {
+    at = pivot.find_where(value => value != 0) else continue
+    rest = rest.map(other => {
+      List.filled_by(other.size, i => (other[i] * pivot[at] - pivot[i] * other[at]) / divisor)
+    })
+
+    divisor = pivot[at]
+    found += 1
+  }
+
+  found
+}
+
 // The limit that NOTES.md gives.
 pub fn smallest_penalty(rows: [Row]) -> F64 {
   busiest = players_in(rows).map(player => possessions_of(player, rows)).max() else 0

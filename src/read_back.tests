@@ -1,0 +1,210 @@
+// Reads a printed report as the analyst would, and checks each statement in it against the rows.
+import ./folds
+import ./plain { Row, column, exact_fit, players_in, possessions_of }
+
+// The report has to be for two folds, and the penalties have to be in order.
+pub fn expect_report(report: Str, rows: [Row], penalties: [F64], seed: Int) {
+  sections = report.split_text("\n\n").map(section => section.lines())
+  games = Set.of(rows.map(row => row.game)).keys().sorted()
+  expect sections[0]
+    == ["{games.size} games, {rows.size} possessions, {players_in(rows).size} players"]
+
+  expect sections[1][0] == "Validation on whole games (2 folds, seed {seed})"
+  of_game = folds.deal(games.size, 2, seed).of_game
+  halves =
+    [0, 1].map(fold => rows.filter(row => games.find(row.game) is some(at) and of_game[at] == fold))
+  chosen = read_scores(sections[1][2..], rows, halves, penalties)
+
+  groups = read_groups(sections[2][1..], rows)
+  expect sections.size is 4 | 5
+  pools = if sections.size == 5 { read_pools(sections[3][2..], rows) } else { [] }
+  expect_nobody_is_missing(groups, pools, rows)
+  expect_effects(sections[sections.size - 1], rows, chosen, groups, pools)
+}
+
+fn words(text: Str) -> List<Text> { text.words().map(word => "{word}") }
+
+fn number(text: Str) -> F64 { text.to_float() else panic("not a number: {text}") }
+
+// A number that's halfway between two that can be printed may go either way.
+fn expect_rounded(printed: Str, exact: F64, last_place: F64) {
+  expect (number(printed) - exact).abs() <= last_place / 2.0 + 1e-10
+}
+
+// Checks each candidate's error, and returns the penalty that's marked as chosen.
+fn read_scores(lines: [Str], rows: [Row], halves: [List<Row>], penalties: [F64]) -> F64 {
+  players = players_in(rows)
+  errors = penalties.map(penalty => {
+    var total = 0.0
+    for fold, held_out in halves {
+      weights = exact_fit(halves[1 - fold], players, penalty)
+      for row in held_out {
+        var error = F64(row.margin) - weights[players.size]
+        for at, player in players { error -= F64(row.sign(player)) * weights[at] }
+        total += error * error
+      }
+    }
+
+    total / F64(rows.size)
+  })
+
+  least = errors.min() else panic("there's a candidate")
+  winners = List.filled_by(errors.size, at => at).filter(at => errors[at] <= least * (1.0 + 1e-12))
+  winner = winners[winners.size - 1]
+  for at, penalty in penalties {
+    cells = words(lines[at])
+    expect number(cells[0]) == penalty
+    expect_rounded(cells[1], errors[at], 1e-6)
+    expect cells[2..].join(" ") == if at == winner { "chosen" } else { "" }
+  }
+
+  advice = lines[penalties.size..].join("\n")
+  have_all_tied = winners.size == penalties.size
+  expect advice.contains("smallest") == (winner == 0 and not have_all_tied)
+  expect advice.contains("largest") == (winner == penalties.size - 1 and not have_all_tied)
+  penalties[winner]
+}
+
+// Checks each group's explanation, and returns the players of each.
+fn read_groups(lines: [Str], rows: [Row]) -> List<List<Text>> {
+  var groups = List<List<Text>>()
+  if lines == ["No groups found."] { return groups }
+
+  for entry in lines[1..].join("\n").split_text("group ").list()[1..] {
+    entry_lines = entry.lines()
+    names = entry_lines[0].strip_prefix("{groups.size + 1}: ") else panic("a wrong number: {entry}")
+    expect_explanation(entry_lines[1..].map(line => line.trim()), words(names), rows)
+    groups.push(words(names))
+  }
+
+  expect not groups.is_empty()
+  groups
+}
+
+fn expect_explanation(lines: [Str], group: [Text], rows: [Row]) {
+  for player in group { expect is_determined(player, group, rows) }
+  if lines == ["always play together"] {
+    expect group.size > 1 and group.all(player => column(player, rows) == column(group[0], rows))
+    return
+  }
+
+  if lines is [line] and line.strip_prefix("always on court together, ") is some(matchup) {
+    (left, some(right)) = matchup.cut_text(" against ") else panic("no opponents: {line}")
+    expect (words(left) + words(right)).sorted() == group
+    for a in words(left) {
+      for b in words(right) { expect rows.all(row => row.sign(a) == -row.sign(b)) }
+    }
+
+    return
+  }
+
+  // The equations use only the first of any players who are always on court together.
+  firsts = group.filter(a => not group.any(b => b < a and are_inseparable(a, b, rows)))
+  count = firsts.size - rank_of(firsts, rows)
+  if group.size > 12 {
+    expect lines
+      == ["their appearances are tied by {count} exact equation{if count > 1 { "s" } else { "" }}"]
+    return
+  }
+
+  expect lines.size == count
+  for player in group {
+    expect lines.any(line => line.contains("[{player}]")) == firsts.has(player)
+  }
+
+  for line in lines {
+    equation = line.strip_prefix("in every possession, ") else panic("not an equation: {line}")
+    (left, some(right)) = equation.cut_text(" = ") else panic("not an equation: {line}")
+    expect rows.all(row => value_of(left, row) == value_of(right, row))
+  }
+}
+
+// Works out a sum such as "2[a] + [b] + 1" for one possession.
+fn value_of(sum: Str, row: Row) -> Int {
+  sum.split_text(" + ").list().sum(term => {
+    (digits, player) = term.trim_suffix("]").cut('[')
+    factor = if digits.is_empty() { 1 } else { digits.to_int() else panic("not a term: {term}") }
+    if player is some(id) { factor * row.sign("{id}") } else { factor }
+  })
+}
+
+// Checks that each pool's appearances add up to a constant, and returns the players of each.
+fn read_pools(lines: [Str], rows: [Row]) -> List<List<Text>> {
+  everyone = players_in(rows)
+  descriptions = List.filled_by(lines.size, at => {
+    lines[at].strip_prefix("pool {at + 1}: ") else panic("a wrong number: {lines[at]}")
+  })
+
+  listed =
+    descriptions.filter(text => not text.starts_with("everyone")).flat_map(text => words(text))
+  descriptions.map(text => {
+    pool = match text {
+      "everyone" => everyone
+      "everyone who isn't in another pool" => everyone.filter(player => not listed.has(player))
+      else => match text.strip_prefix("everyone except ") {
+        some(others) => everyone.filter(player => not words(others).has(player))
+        none => words(text)
+      }
+    }
+
+    expect text.starts_with("everyone") == (2 * pool.size > everyone.size)
+    expect pool.size > 1 and Set.of(rows.map(row => pool.sum(player => row.sign(player)))).size == 1
+    pool
+  })
+}
+
+fn expect_nobody_is_missing(groups: [List<Text>], pools: [List<Text>], rows: [Row]) {
+  everyone = players_in(rows)
+  named = (groups + pools).flat_map(players => players)
+  for at, a in everyone {
+    expect named.has(a) == is_determined(a, everyone, rows)
+    for b in everyone[..at] {
+      if are_inseparable(a, b, rows) { expect groups.any(group => group.has(a) and group.has(b)) }
+    }
+  }
+}
+
+fn rank_of(players: [Text], rows: [Row]) -> Int {
+  plain.rank(players.map(player => column(player, rows)))
+}
+
+fn is_determined(player: Text, among: [Text], rows: [Row]) -> Bool {
+  rank_of(among.filter(other => other != player), rows) == rank_of(among, rows)
+}
+
+fn are_inseparable(a: Text, b: Text, rows: [Row]) -> Bool {
+  [1, -1].any(side => rows.all(row => row.sign(a) == side * row.sign(b)))
+}
+
+fn expect_effects(
+  lines: [Str],
+  rows: [Row],
+  penalty: F64,
+  groups: [List<Text>],
+  pools: [List<Text>],
+) {
+  players = players_in(rows)
+  weights = exact_fit(rows, players, penalty)
+  baseline = lines[0].trim_prefix("Effects in points per 100 possessions (baseline ")
+  expect_rounded(baseline.trim_suffix(")"), 100.0 * weights[players.size], 0.01)
+
+  entries = lines[2..].map(line => words(line))
+  expect entries.map(cells => cells[0]).sorted() == players
+  expect entries == entries.sorted_by(cells => (-number(cells[1]), cells[0]))
+  for cells in entries {
+    player = cells[0]
+    expect_rounded(cells[1], 100.0 * weights[players.find(player) else panic("it's there")], 0.01)
+    expect cells[2] == "{possessions_of(player, rows)}"
+
+    var marks = List<Text>()
+    for at, group in groups {
+      if group.has(player) { marks.push("group {at + 1}") }
+    }
+
+    for at, pool in pools {
+      if pool.has(player) and 2 * pool.size <= players.size { marks.push("pool {at + 1}") }
+    }
+
+    expect cells[3..].join(" ") == marks.join(", ")
+  }
+}
