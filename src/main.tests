@@ -160,6 +160,15 @@ test "an ID can't send control characters to the terminal" with scenarios {
   })
 }
 
+test "an ID is spelled the same way in its group and beside its effect" with scenarios {
+  with_tool(() => {
+    text = report_on(["z\u{200e} b,v w"])
+    expect text.contains("group 1: b z\u{fffd}\n")
+    expect text.contains("\nz\u{fffd}        0.00            2  group 1\n")
+    expect text.contains("\nz         0.00            2\n")
+  })
+}
+
 fn failed(message: Str) -> CommandResult {
   CommandResult { exit_code: 1, stderr: "impact: {message}\n" }
 }

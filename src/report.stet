@@ -139,7 +139,11 @@ pub fn effects(season: Season, model: Model, findings: Findings) -> Text {
   notes = cautions(season, findings)
   var rows: List<List<Text>> = [["player", "effect", "possessions"]]
   for player in ranking {
-    var row: List<Text> = [season.players[player], signed(printed[player]), "{appearances[player]}"]
+    var row: List<Text> = [
+      names(season, [player]),
+      signed(printed[player]),
+      "{appearances[player]}",
+    ]
     if not notes[player].is_empty() { row.push(notes[player]) }
     rows.push(row)
   }
