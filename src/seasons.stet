@@ -15,7 +15,11 @@ pub data Game { id: Text, possessions: List<Possession> }
 // affect a shuffle, or the rounding of a sum.
 pub data Season { players: List<Text>, games: List<Game> }
 
-pub fn Season.every_game(self) -> List<Int> { List.filled_by(@games.size, game => game) }
+pub fn Season.every_game(self) -> List<Int> {
+  claim result == range_list(0, @games.size)
+
+  List.filled_by(@games.size, game => game)
+}
 
 pub fn Season.every_player(self) -> List<Player> { List.filled_by(@players.size, player => player) }
 

@@ -12,8 +12,42 @@ pub data Score { penalty: Penalty, error: F64 }
 // The scores are in order of penalty. The model is fitted to every game, at the chosen penalty.
 pub data Estimate { scores: List<Score>, penalty: Penalty, model: Model }
 
+spec fn wins(chosen: Score, scores: [Score]) -> Bool {
+  every score in scores {
+    chosen.error < score.error or (chosen.error == score.error and chosen.penalty >= score.penalty)
+  }
+}
+
 pub fn estimate(season: Season, dealt: Folds, candidates: [Penalty]) -> Estimate {
   require candidates.size > 0, dealt.of_game.size == season.games.size
+
+  // Every candidate is scored once, in order, and nothing else is.
+  claim if succeeds {
+    every penalty in candidates {
+      any score in result.scores { score.penalty == penalty }
+    }
+  }
+
+  claim if succeeds {
+    every score in result.scores { candidates.has(score.penalty) }
+  }
+
+  claim if succeeds {
+    every at in 1..result.scores.size { result.scores[at - 1].penalty < result.scores[at].penalty }
+  }
+
+  // The chosen penalty is a candidate. None has a lower error, and no larger one has the same.
+  claim if succeeds { candidates.has(result.penalty) }
+  claim if succeeds {
+    any chosen in result.scores {
+      chosen.penalty == result.penalty and wins(chosen, result.scores)
+    }
+  }
+
+  // The model is the fit to every game, at that penalty.
+  claim if succeeds {
+    identical(result.model, ridge.fit(design.products(season, season.every_game()), result.penalty))
+  }
 
   var penalties = candidates.sorted()
   penalties.dedup()
@@ -63,7 +97,7 @@ expect without_noise(0.3) < without_noise(0.300_000_000_001)
 fn best(scores: [Score]) -> Score {
   require scores.size > 0, every score in scores { score.error >= 0.0 }
   claim any score in scores { identical(score, result) }
-  claim every score in scores { result.error <= score.error }
+  claim wins(result, scores)
 
   scores.min_by(score => (score.error, -score.penalty)) else panic("there's at least one score")
 }
