@@ -2,33 +2,138 @@
 // and is always 1. Each player's column is 1 on offense, -1 on defense and 0 on the bench.
 //
 // X is never stored, since the fit and the search for collinear players need only its products.
-import ./seasons { Player, Possession, Season }
+import ./seasons { Game, Player, Possession, Season }
 
 // `gram` is X'X, and `moments` is X'y for the margins y. Both are exact.
 pub data Products { gram: List<List<Int>>, moments: List<i128> }
 
 pub fn column_of(player: Player) -> Int { player + 1 }
 
-// Adds up the possessions of the games at these positions, and reads no other game.
+// The value of X in a possession's row.
+spec fn entry(possession: Possession, column: Int) -> Int {
+  Int(column == 0)
+    + possession.offense.count_of(column - 1)
+    - possession.defense.count_of(column - 1)
+}
+
+// One game's share of an entry of X'X, and of X'y.
+spec fn gram_share(game: Game, i: Int, j: Int) -> Int {
+  game.possessions.sum(possession => entry(possession, i) * entry(possession, j))
+}
+
+spec fn moment_share(game: Game, i: Int) -> Int {
+  game.possessions.sum(possession => entry(possession, i) * possession.margin)
+}
+
+spec fn Products.has_size(self, size: Int) -> Bool {
+  @moments.size == size and @gram.size == size and every row in @gram { row.size == size }
+}
+
+// Each number is a total over all the possessions of these games, and of no others.
+pub spec fn Products.are_totals_of(self, games: [Game], player_count: Int) -> Bool {
+  size = player_count + 1
+  @has_size(size) and every i in 0..size {
+    @moments[i] == games.sum(game => moment_share(game, i))
+      and every j in 0..size { @gram[i][j] == games.sum(game => gram_share(game, i, j)) }
+  }
+}
+
+// Adds up the possessions of the games at these positions.
 pub fn products(season: Season, games: [Int]) -> Products {
+  require every game in games { 0 <= game < season.games.size }
+  claim result.are_totals_of(games.map(game => season.games[game]), season.players.size)
+
   size = season.players.size + 1
-  var gram = List.filled(size, List.filled(size, 0)), moments = List.filled(size, i128(0))
-  for game in games {
-    for possession in season.games[game].possessions {
-      entries = nonzero_entries(possession)
-      for (column, sign) in entries {
-        moments[column] += i128(sign) * possession.margin
-        edit row = gram[column]
-        for (other, other_sign) in entries { row[other] += sign * other_sign }
+  var total = Products {
+    gram: List.filled(size, List.filled(size, 0)),
+    moments: List.filled(size, i128(0)),
+  }
+
+  spec chosen = games.map(game => season.games[game])
+  for at, game in games {
+    invariant total.are_totals_of(chosen[..at], season.players.size)
+
+    total.add_game(season.games[game])
+  }
+
+  total
+}
+
+fn Products.add_game(edit self, game: Game) {
+  spec size = (old @moments).size
+  proved require @has_size(@moments.size)
+  claim @has_size(size)
+  claim every i in 0..size {
+    every j in 0..size { @gram[i][j] == (old @gram)[i][j] + gram_share(game, i, j) }
+  }
+
+  claim every i in 0..size { @moments[i] == (old @moments)[i] + moment_share(game, i) }
+
+  for at, possession in game.possessions {
+    invariant @has_size(size)
+    invariant every i in 0..size {
+      every j in 0..size {
+        @gram[i][j]
+          == (old @gram)[i][j] + game.possessions[..at].sum(each => entry(each, i) * entry(each, j))
       }
+    }
+
+    @add(possession)
+  }
+}
+
+fn Products.add(edit self, possession: Possession) {
+  spec size = (old @moments).size
+  proved require @has_size(@moments.size)
+  claim @has_size(size)
+  claim every i in 0..size {
+    every j in 0..size {
+      @gram[i][j] == (old @gram)[i][j] + entry(possession, i) * entry(possession, j)
     }
   }
 
-  Products { gram, moments }
+  claim every i in 0..size {
+    @moments[i] == (old @moments)[i] + entry(possession, i) * possession.margin
+  }
+
+  entries = nonzero_entries(possession)
+  for at, (column, sign) in entries {
+    invariant @has_size(size)
+    invariant every i in 0..size {
+      every j in 0..size {
+        @gram[i][j] == (old @gram)[i][j] + value_at(entries[..at], i) * value_at(entries, j)
+      }
+    }
+
+    invariant every i in 0..size {
+      @moments[i] == (old @moments)[i] + value_at(entries[..at], i) * possession.margin
+    }
+
+    @moments[column] += i128(sign) * possession.margin
+    add_multiple(edit @gram[column], entries, sign)
+  }
+}
+
+fn add_multiple(edit row: [Int], entries: [(Int, Int)], factor: Int) {
+  claim every j in 0..row.size { row[j] == (old row)[j] + factor * value_at(entries, j) }
+
+  for at, (column, sign) in entries {
+    invariant every j in 0..row.size {
+      row[j] == (old row)[j] + factor * value_at(entries[..at], j)
+    }
+
+    row[column] += factor * sign
+  }
+}
+
+spec fn value_at(entries: [(Int, Int)], column: Int) -> Int {
+  entries.sum(pair => if pair.0 == column { pair.1 } else { 0 })
 }
 
 // Returns a row of X, as pairs of a column and its value.
 fn nonzero_entries(possession: Possession) -> List<(Int, Int)> {
+  claim every column: Int { value_at(result, column) == entry(possession, column) }
+
   var entries: List<(Int, Int)> = [(0, 1)]
   for player in possession.offense { entries.push((column_of(player), 1)) }
   for player in possession.defense { entries.push((column_of(player), -1)) }
