@@ -5,9 +5,9 @@ import ./folds { Folds, Split }
 import ./ridge { Model, Penalty }
 import ./seasons { Game, Season }
 
-// The error is the mean squared error over every possession, each predicted while its game was
-// held out.
-pub data Score { penalty: Penalty, error: F64 }
+// `by_fold` has each fold's total squared error. `error` is the mean over every possession, each
+// predicted while its game was held out.
+pub data Score { penalty: Penalty, by_fold: List<F64>, error: F64 }
 
 // The scores are in order of penalty. The model is fitted to every game, at the chosen penalty.
 pub data Estimate { scores: List<Score>, penalty: Penalty, model: Model }
@@ -16,6 +16,25 @@ spec fn wins(chosen: Score, scores: [Score]) -> Bool {
   every score in scores {
     chosen.error < score.error or (chosen.error == score.error and chosen.penalty >= score.penalty)
   }
+}
+
+// The score comes from every fold, at its own penalty.
+spec fn is_held_out_score(score: Score, season: Season, dealt: Folds) -> Bool {
+  score.by_fold.size == dealt.count
+    and identical(score.error, mean_error(score.by_fold, season))
+    and every fold in 0..dealt.count {
+      is_held_out_error(score.by_fold[fold], season, dealt.split(fold), score.penalty)
+    }
+}
+
+spec fn is_held_out_error(error: F64, season: Season, split: Split, penalty: Penalty) -> Bool {
+  opaque
+  plain_error(season, split, penalty) returns expected and identical(error, expected)
+}
+
+// Only claims use this. It fits the fitting games alone, and then predicts the held-out ones.
+fn plain_error(season: Season, split: Split, penalty: Penalty) -> F64 {
+  total_error(ridge.fit(design.products(season, split.fitting), penalty), season, split.held_out)
 }
 
 pub fn estimate(season: Season, dealt: Folds, candidates: [Penalty]) -> Estimate {
@@ -36,6 +55,11 @@ pub fn estimate(season: Season, dealt: Folds, candidates: [Penalty]) -> Estimate
     every at in 1..result.scores.size { result.scores[at - 1].penalty < result.scores[at].penalty }
   }
 
+  // Each fold's games are predicted by a fit to the other folds.
+  claim if succeeds {
+    every score in result.scores { is_held_out_score(score, season, dealt) }
+  }
+
   // The chosen penalty is a candidate. None has a lower error, and no larger one has the same.
   claim if succeeds { candidates.has(result.penalty) }
   claim if succeeds {
@@ -49,16 +73,8 @@ pub fn estimate(season: Season, dealt: Folds, candidates: [Penalty]) -> Estimate
     identical(result.model, ridge.fit(design.products(season, season.every_game()), result.penalty))
   }
 
-  var penalties = candidates.sorted()
-  penalties.dedup()
-
-  // The folds run in parallel, but are added up in order, so the rounding is always the same.
-  by_fold =
-    parallel.filled_by(dealt.count, fold => held_out_errors(season, dealt.split(fold), penalties))
-  scores = List.filled_by(penalties.size, at => Score {
-    penalty: penalties[at],
-    error: without_noise(by_fold.sum(errors => errors[at]) / F64(season.possession_count())),
-  })
+  penalties = in_order(candidates)
+  scores = score_each(season, dealt, penalties)
 
   // A fold has fewer possessions than the season, so it may have accepted a penalty that's too
   // small.
@@ -69,15 +85,70 @@ pub fn estimate(season: Season, dealt: Folds, candidates: [Penalty]) -> Estimate
   Estimate { scores, penalty, model: ridge.fit(products, penalty) }
 }
 
+fn in_order(candidates: [Penalty]) -> List<Penalty> {
+  claim every penalty in candidates { result.has(penalty) }
+  claim every penalty in result { candidates.has(penalty) }
+  claim every at in 1..result.size { result[at - 1] < result[at] }
+
+  var penalties = candidates.sorted()
+  penalties.dedup()
+  penalties
+}
+
+fn score_each(season: Season, dealt: Folds, penalties: [Penalty]) -> List<Score> {
+  claim if succeeds { result.size == penalties.size }
+  claim if succeeds {
+    every at, penalty in penalties { result[at].penalty == penalty }
+  }
+
+  claim if succeeds {
+    every score in result { is_held_out_score(score, season, dealt) }
+  }
+
+  // The folds run in parallel, but are added up in order, so the rounding is always the same.
+  by_fold =
+    parallel.filled_by(dealt.count, fold => held_out_errors(season, dealt.split(fold), penalties))
+  prove every fold, errors in by_fold {
+    errors.size == penalties.size and every at, penalty in penalties {
+      is_held_out_error(errors[at], season, dealt.split(fold), penalty)
+    }
+  }
+
+  var scores = List<Score>()
+  for at, penalty in penalties {
+    invariant scores.size == at and every i in 0..at { scores[i].penalty == penalties[i] }
+    invariant every score in scores { is_held_out_score(score, season, dealt) }
+
+    errors = by_fold.map(each => each[at])
+    prove every fold in 0..dealt.count { identical(errors[fold], by_fold[fold][at]) }
+    prove every fold in 0..dealt.count {
+      is_held_out_error(errors[fold], season, dealt.split(fold), penalty)
+    }
+
+    scores.push(Score { penalty, by_fold: errors, error: mean_error(errors, season) })
+  }
+
+  scores
+}
+
 // Returns the total squared error of the held-out games, for each penalty.
 fn held_out_errors(season: Season, split: Split, penalties: [Penalty]) -> List<F64> {
   proved require every game in split.held_out { not split.fitting.has(game) }
+  claim if succeeds {
+    result.size == penalties.size
+      and every at, penalty in penalties { is_held_out_error(result[at], season, split, penalty) }
+  }
 
   products = design.products(season, split.fitting)
-  penalties.map(penalty => {
-    model = ridge.fit(products, penalty)
-    split.held_out.sum(game => squared_error(model, season.games[game]))
-  })
+  penalties.map(penalty => total_error(ridge.fit(products, penalty), season, split.held_out))
+}
+
+fn mean_error(by_fold: [F64], season: Season) -> F64 {
+  without_noise(by_fold.sum() / F64(season.possession_count()))
+}
+
+fn total_error(model: Model, season: Season, games: [Int]) -> F64 {
+  games.sum(game => squared_error(model, season.games[game]))
 }
 
 fn squared_error(model: Model, game: Game) -> F64 {
