@@ -13,7 +13,11 @@ pub data Game { id: Text, possessions: List<Possession> }
 
 // `parse` sorts the players, games, possessions and lineups, so that the order of the file can't
 // affect a shuffle, or the rounding of a sum.
-pub data Season { players: List<Text>, games: List<Game> }
+pub type Season { pub readonly players: List<Text>, pub readonly games: List<Game> }
+  // The games are in order of ID, and no two have the same one.
+  claim every later in 0..@games.size {
+    every earlier in 0..later { @games[earlier].id < @games[later].id }
+  }
 
 pub fn Season.every_game(self) -> List<Int> {
   claim result == range_list(0, @games.size)
@@ -114,21 +118,64 @@ fn add_lineup(ids: Str, edit numbers: Map<Text, Player>, edit on_court: List<Pla
   }
 }
 
+spec fn margins(possessions: [Possession]) -> List<Int> { possessions.map(each => each.margin) }
+
 // The possessions come in with players numbered by their position in `ids`.
 fn sorted_season(ids: [Text], take by_game: Map<Text, List<Possession>>) -> Season {
+  claim every id, _ in old by_game {
+    any game in result.games { game.id == id }
+  }
+
+  claim every game in result.games {
+    (old by_game).get(game.id) is some(given)
+      and is_permutation(margins(game.possessions), margins(given))
+  }
+
   players = ids.sorted()
   renumbered = ids.map(id => players.partition_point(other => other < id))
+  game_ids = sorted_keys(by_game)
   var games = List<Game>()
-  for id in by_game.keys().sorted() {
-    var possessions = by_game.swap_remove(id) else panic("the ID is one of the map's keys")
-    for edit possession in possessions {
-      possession.offense = possession.offense.map(player => renumbered[player]).sorted()
-      possession.defense = possession.defense.map(player => renumbered[player]).sorted()
+  for at, id in game_ids {
+    invariant games.size == at and every i in 0..at { games[i].id == game_ids[i] }
+    invariant every i in at..game_ids.size {
+      by_game.get(game_ids[i]) == (old by_game).get(game_ids[i])
     }
 
-    possessions.sort()
-    games.push(Game { id, possessions })
+    invariant every game in games {
+      (old by_game).get(game.id) is some(given)
+        and is_permutation(margins(game.possessions), margins(given))
+    }
+
+    possessions = by_game.swap_remove(id) else panic("the ID is one of the map's keys")
+    games.push(Game { id, possessions: sorted_possessions(possessions, renumbered) })
   }
 
   Season { players, games }
+}
+
+fn sorted_keys(by_game: Map<Text, List<Possession>>) -> List<Text> {
+  claim every id, _ in by_game { result.has(id) }
+  claim every later in 0..result.size {
+    every earlier in 0..later { result[earlier] < result[later] }
+  }
+
+  by_game.keys().sorted()
+}
+
+fn sorted_possessions(
+  take possessions: List<Possession>,
+  renumbered: [Player],
+) -> List<Possession> {
+  claim is_permutation(margins(result), margins(old possessions))
+
+  for edit possession in possessions {
+    possession.offense = possession.offense.map(player => renumbered[player]).sorted()
+    possession.defense = possession.defense.map(player => renumbered[player]).sorted()
+  }
+
+  prove margins(possessions) == margins(old possessions)
+  spec unsorted = possessions
+  possessions.sort()
+  proof permutation_map(possessions, unsorted, each => each.margin)
+  possessions
 }

@@ -96,6 +96,7 @@ fn in_order(candidates: [Penalty]) -> List<Penalty> {
 }
 
 fn score_each(season: Season, dealt: Folds, penalties: [Penalty]) -> List<Score> {
+  require dealt.of_game.size == season.games.size
   claim if succeeds { result.size == penalties.size }
   claim if succeeds {
     every at, penalty in penalties { result[at].penalty == penalty }
@@ -133,7 +134,12 @@ fn score_each(season: Season, dealt: Folds, penalties: [Penalty]) -> List<Score>
 
 // Returns the total squared error of the held-out games, for each penalty.
 fn held_out_errors(season: Season, split: Split, penalties: [Penalty]) -> List<F64> {
-  proved require every game in split.held_out { not split.fitting.has(game) }
+  // No game that's predicted has the ID of one that's fitted.
+  proved require every game in split.held_out + split.fitting { 0 <= game < season.games.size }
+  proved require every held_out in split.held_out {
+    every fitted in split.fitting { season.games[held_out].id != season.games[fitted].id }
+  }
+
   claim if succeeds {
     result.size == penalties.size
       and every at, penalty in penalties { is_held_out_error(result[at], season, split, penalty) }
