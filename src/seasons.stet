@@ -1,6 +1,8 @@
 // Reads possessions from CSV, and gathers them into games.
 import csv
 
+part proofs/seasons
+
 // A position in `Season.players`.
 pub type Player = Int
 
@@ -67,23 +69,47 @@ const columns: List<Text> = ["game", "offense", "defense", "margin"]
 // If an ID could hold these, a lineup written as a;b;c would silently count as one player.
 const other_separators = ascii_set(",;|")
 
-pub fn parse(text: Str) -> Season {
-  var numbers = Map<Text, Player>(), games = Map<Text, List<Possession>>()
-  {
-    var rows = csv.named_reader(text, ',')
-    rows.rename_columns(name => name.trim().lower_ascii())
-    if columns.first_where(name => not rows.names.has(name)) is some(name) {
-      fail InvalidLine { line: rows.line, problem: :missing_column(name) }
-    }
+// A CSV record, as its cells.
+type Record = List<List<u8>>
 
-    while rows.next() {
-      {
-        game = cell(rows, "game")
-        games.get_or_insert(game, []).push(parse_possession(rows, edit numbers))
-      } catch problem {
-        fail InvalidLine { line: rows.line, problem }
-      }
+// The cell in the column with this name, without the spaces around it.
+spec fn cell_of(record: Record, names: [List<u8>], column: [u8]) -> List<u8> {
+  at = names.find(column) else return []
+  if at < record.size { record[at].trim() } else { [] }
+}
+
+// The margins of the records that have this game ID.
+spec fn margins_in(records: [Record], names: [List<u8>], id: [u8]) -> List<Int> {
+  records
+    .filter(record => cell_of(record, names, "game") == id)
+    .map(record => parsed_int(cell_of(record, names, "margin")) else 0)
+}
+
+// `table` is a header and then the records. Every record's game is in the season, and each game has
+// one possession for each record with its ID, with that record's margin, and no others.
+spec fn has_games_of(season: Season, table: [Record]) -> Bool {
+  if table.size == 0 { return false }
+  names = table[0].map(name => name.trim().lower_ascii())
+  records = table[1..]
+  (every record in records {
+    any game in season.games { game.id == cell_of(record, names, "game") }
+  })
+    and every game in season.games {
+      game.possessions.size > 0
+        and is_permutation(margins(game.possessions), margins_in(records, names, game.id))
     }
+}
+
+pub fn parse(text: Str) -> Season {
+  // The rows with one game ID become one game, and none is lost. Their lineups are only tested.
+  claim if succeeds {
+    has_games_of(result, csv.table_of(csv.without_bom(text, true), ','))
+  }
+
+  var numbers = Map<Text, Player>()
+  games = {
+    var rows = read_header(text)
+    read_games(edit rows, edit numbers)
   } catch csv.ParseError(e) {
     fail InvalidLine { line: e.line, problem: :invalid_csv(e.kind) }
   }
@@ -91,7 +117,58 @@ pub fn parse(text: Str) -> Season {
   sorted_season(numbers.keys(), games)
 }
 
+fn read_header(text: Str) -> csv.Reader {
+  spec table = csv.table_of(csv.without_bom(text, true), ',')
+  claim if succeeds { result.separator_byte() == ',' and not result.is_exact() }
+  claim if succeeds { table.size > 0 and records_left(result) == table[1..] }
+  claim if succeeds {
+    table.size > 0 and names_of(result) == table[0].map(name => name.trim().lower_ascii())
+  }
+
+  var rows = csv.named_reader(text, ',')
+  proof csv.table_splits_at_first_record(rows.names, csv.without_bom(text, true), ',')
+  rows.rename_columns(name => name.trim().lower_ascii())
+  if columns.first_where(name => not rows.names.has(name)) is some(name) {
+    fail InvalidLine { line: rows.line, problem: :missing_column(name) }
+  }
+
+  rows
+}
+
+fn read_games(
+  edit rows: csv.Reader,
+  edit numbers: Map<Text, Player>,
+) -> Map<Text, List<Possession>> {
+  proved require rows.separator_byte() == ',' and not rows.is_exact()
+  claim if succeeds {
+    is_gathered(result, records_left(old rows), names_of(old rows))
+  }
+
+  var games = Map<Text, List<Possession>>()
+  spec var done: List<Record> = []
+  while rows.next() {
+    invariant rows.separator_byte() == ','
+      and not rows.is_exact()
+      and rows.names == (old rows).names
+    invariant done + records_left(rows) == records_left(old rows)
+    invariant is_gathered(games, done, names_of(old rows))
+
+    {
+      game = cell(rows, "game")
+      games.get_or_insert(game, []).push(parse_possession(rows, edit numbers))
+    } catch problem {
+      fail InvalidLine { line: rows.line, problem }
+    }
+
+    spec done = done + [record_of(rows)]
+  }
+
+  games
+}
+
 fn cell(row: csv.Reader, column: Str) -> Str {
+  claim if succeeds { result == cell_of(record_of(row), names_of(row), column) }
+
   text = (row.get(column) else panic("the header was checked")).trim()
   if text.is_empty() { fail Problem.empty_cell(column) }
   text
@@ -99,6 +176,10 @@ fn cell(row: csv.Reader, column: Str) -> Str {
 
 // Numbers each new player in order of first appearance.
 fn parse_possession(row: csv.Reader, edit numbers: Map<Text, Player>) -> Possession {
+  claim if succeeds {
+    result.margin == parsed_int(cell_of(record_of(row), names_of(row), "margin"))
+  }
+
   var on_court = List<Player>()
   add_lineup(cell(row, "offense"), edit numbers, edit on_court)
   offense_size = on_court.size
