@@ -4,6 +4,9 @@ import os
 import random
 import statistics
 import subprocess
+from collections import Counter
+from decimal import Decimal, getcontext
+from operator import mul
 
 TEAMS, ROSTER, GAMES, STINTS, POSSESSIONS = 30, 15, 1230, 25, 8
 rng = random.Random(1)
@@ -35,11 +38,46 @@ def simulate():
                 offense, defense = defense, offense
 
 
-def report_on(rows):
+def report_on(rows, penalties="1,600,100000"):
     with open("season.csv", "w") as file:
         file.writelines(["game,offense,defense,margin\n", *rows])
-    command = [os.environ["PROGRAM"], "season.csv", "--penalties", "1,600,100000", "--seed", "7"]
+    command = [os.environ["PROGRAM"], "season.csv", "--penalties", penalties, "--seed", "7"]
     return subprocess.run(command, check=True, stdout=subprocess.PIPE, text=True).stdout
+
+
+def normal_equations(rows, players):
+    """Returns X'X and X'y, with the baseline last."""
+    column = {player: at for at, player in enumerate(players)}
+    size = len(players) + 1
+    gram, moments = [[0] * size for _ in range(size)], [0] * size
+    for cells, repeats in Counter(tuple(row.split(",")[1:]) for row in rows).items():
+        entries = [(column[p], sign) for ids, sign in zip(cells, (1, -1)) for p in ids.split()]
+        entries.append((size - 1, 1))
+        for i, sign in entries:
+            moments[i] += repeats * sign * int(cells[2])
+            for j, other_sign in entries:
+                gram[i][j] += repeats * sign * other_sign
+    return gram, moments
+
+
+def precise_fit(gram, moments, penalty):
+    """Gaussian elimination with 36 digits, a column at a time."""
+    getcontext().prec = 36
+    size = len(gram)
+    upper, scaled = [], []
+    for j, values in enumerate(gram + [moments]):
+        column = []
+        for i in range(min(j, size)):
+            column.append(values[i] - sum(map(mul, scaled[i], column), Decimal(0)))
+        scaled.append([value / upper[i][i] for i, value in enumerate(column)])
+        if j < size:
+            diagonal = values[j] + (Decimal(penalty) if j < size - 1 else 0)
+            upper.append(column + [diagonal - sum(map(mul, scaled[j], column))])
+    weights = scaled[size]
+    for j in reversed(range(size)):
+        for i in range(j):
+            weights[i] -= scaled[j][i] * weights[j]
+    return weights
 
 
 rows = list(simulate())
@@ -65,6 +103,18 @@ assert list(estimates.values()) == sorted(estimates.values(), reverse=True)
 # The true effects have a variance of 16, in points per 100 possessions. The fit explains most of it.
 missed = statistics.mean((estimates[player] - 100 * truth[player]) ** 2 for player in truth)
 assert missed < 4, missed
+
+# Every printed effect and count is right, at the chosen penalty and at the smallest that's accepted.
+players = sorted(truth)
+gram, moments = normal_equations(rows, players)
+smallest = f"{max(gram[at][at] for at in range(len(players)))}e-11"
+for penalty, text in [("600", report), (smallest, report_on(rows, smallest))]:
+    weights = precise_fit(gram, moments, penalty)
+    printed = {line.split()[0]: line.split()[1:3] for line in text.split("\n\n")[-1].splitlines()[2:]}
+    for at, player in enumerate(players):
+        effect, count = printed[player]
+        assert Decimal(effect) == round(100 * weights[at], 2), (penalty, player, effect, weights[at])
+        assert int(count) == gram[at][at], (player, count)
 
 rng.shuffle(rows)
 if hasattr(os, "sched_setaffinity"):
