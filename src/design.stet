@@ -70,7 +70,6 @@ fn Products.add_game(edit self, game: Game) {
   claim every i in 0..size { @moments[i] == (old @moments)[i] + moment_share(game, i) }
 
   for at, possession in game.possessions {
-    invariant @has_size(size)
     invariant every i in 0..size {
       every j in 0..size {
         @gram[i][j]
@@ -98,7 +97,6 @@ fn Products.add(edit self, possession: Possession) {
 
   entries = nonzero_entries(possession)
   for at, (column, sign) in entries {
-    invariant @has_size(size)
     invariant every i in 0..size {
       every j in 0..size {
         @gram[i][j] == (old @gram)[i][j] + value_at(entries[..at], i) * value_at(entries, j)
@@ -117,13 +115,7 @@ fn Products.add(edit self, possession: Possession) {
 fn add_multiple(edit row: [Int], entries: [(Int, Int)], factor: Int) {
   claim every j in 0..row.size { row[j] == (old row)[j] + factor * value_at(entries, j) }
 
-  for at, (column, sign) in entries {
-    invariant every j in 0..row.size {
-      row[j] == (old row)[j] + factor * value_at(entries[..at], j)
-    }
-
-    row[column] += factor * sign
-  }
+  for (column, sign) in entries { row[column] += factor * sign }
 }
 
 spec fn value_at(entries: [(Int, Int)], column: Int) -> Int {

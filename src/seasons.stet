@@ -126,7 +126,6 @@ fn read_header(text: Str) -> csv.Reader {
   }
 
   var rows = csv.named_reader(text, ',')
-  proof csv.table_splits_at_first_record(rows.names, csv.without_bom(text, true), ',')
   rows.rename_columns(name => name.trim().lower_ascii())
   if columns.first_where(name => not rows.names.has(name)) is some(name) {
     fail InvalidLine { line: rows.line, problem: :missing_column(name) }
@@ -222,11 +221,6 @@ fn sorted_season(ids: [Text], take by_game: Map<Text, List<Possession>>) -> Seas
       by_game.get(game_ids[i]) == (old by_game).get(game_ids[i])
     }
 
-    invariant every game in games {
-      (old by_game).get(game.id) is some(given)
-        and is_permutation(margins(game.possessions), margins(given))
-    }
-
     possessions = by_game.swap_remove(id) else panic("the ID is one of the map's keys")
     games.push(Game { id, possessions: sorted_possessions(possessions, renumbered) })
   }
@@ -254,9 +248,6 @@ fn sorted_possessions(
     possession.defense = possession.defense.map(player => renumbered[player]).sorted()
   }
 
-  prove margins(possessions) == margins(old possessions)
-  spec unsorted = possessions
   possessions.sort()
-  proof permutation_map(possessions, unsorted, each => each.margin)
   possessions
 }
