@@ -12,6 +12,8 @@
   one among the rest. The largest set of players who can all be compared with each other is left out
   of the groups, and the others are named. If that's a tie, the whole pool is named as a group.
   Players who are always on court together are named in either case.
+- **When do two candidates tie?** Errors that are equal on paper can differ in a float's last bits, so
+  they're rounded to about 12 digits before they're compared. Rule 3 is about those rounded errors.
 
 ## Rules that must always hold
 1. A game is never split between fitting and validation, and each game is held out exactly once.
@@ -29,10 +31,12 @@
 - A player ID can't contain `,`, `;` or `|`, since that's probably a lineup with the wrong separator.
 - There must be at least two games, and at least as many games as `--folds`.
 - Penalties are positive, and a repeated one counts once. One below 1e-11 times the busiest player's
-  possessions stops the run, since rounding would decide the effects.
-- Held-out errors are kept to about 12 digits, and a tie goes to the larger penalty. The report says
-  if the smallest or largest candidate won, unless all of them tied.
+  possessions stops the run even if it would lose, since rounding would decide the effects. So does
+  one whose fit can't be corrected to 12 digits.
+- A tie in held-out error goes to the larger penalty. The report says if the smallest or largest
+  candidate won, unless all of them tied.
 - A player who is only in held-out games is predicted to have no effect.
+- A control character or a direction mark in an ID is printed as U+FFFD.
 - Players are ranked by their printed effect, and then by ID as text.
 - Players who are always on court together may also be in a wider group, whose equations use the
   first of them. A group of more than 12 is named in full, but its equations are only counted.

@@ -43,16 +43,32 @@ possessions. For the example, it includes:
 Two players who are in no group can be compared, unless a pool has one and not the other.
 
 ## How sure it is
-**Proved.** Every game is held out in exactly one fold and fitted in all the others, and no fold has
-a game on both sides or an empty side. The function that picks the penalty returns one of the scores
-that it's given, and none of them has a lower error.
+**Proved,** for every input that's accepted. That valid input is accepted is only tested.
+- *Rows become games.* The rows with one game ID become one game, which has a possession for each of
+  them, with its margin, and no others. Reading each row's players is only tested.
+- *No game is split.* Every game is held out in exactly one fold and fitted in all the others. No
+  fold has one game ID on both sides, or an empty side.
+- *A fit reads only its own games.* It's given the penalty and sums, which are exactly the totals of
+  those games' possessions. The final fit is to every game, at the chosen penalty. Solving for the
+  effects is in floats, and isn't proved.
+- *The penalty is your best candidate.* Each candidate is scored once, and nothing else is. Its score
+  comes from every fold, as predicted by a fit to the others at that penalty. The chosen penalty is a
+  candidate, none has a lower score, and no larger one has the same. The arithmetic of predicting a
+  margin and averaging the errors is only tested.
 
 **Checked on every run.** Collinearity is decided in integers, with no tolerance, and each equation
-is checked against the appearance counts before it's used.
+is checked against the appearance counts before it's used. Each fit is put back into its equations
+and corrected, until a correction is below 1e-12 of its largest number, or of one point.
 
-**Only tested.** Reading rows into games; that each fit reads only its own games; the effects and
-errors, which are floats and are compared with a plain model; sorting players into groups and pools;
-the report; and that the order of rows and the number of cores don't change it.
+**Only tested.** The proofs cover the parts above, and not the command that passes them your file and
+options, or the report.
+- Drawn seasons, both small and five a side with up to 32 players, are run through the command. Each
+  printed count, error, effect, mark, group, pool and equation is checked against a plain model of the
+  rows, which fits in exact fractions. That includes that no collinear player goes unnamed.
+- That's also done at the smallest accepted penalty, where a fit is right to 13 digits of its largest
+  number. The next float below that penalty is refused.
+- In one full simulated season, every effect and count is checked against a 36-digit solution.
+- The order of the rows and the number of cores don't change the report.
 
 ## Size
 With five candidates on four cores, a season (246,000 possessions, 540 players) took half a second.
