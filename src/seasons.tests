@@ -64,3 +64,19 @@ test "a damaged file is refused, or else no row is lost" (position: u8, new_byte
   season = parse(bytes.utf8_lossy()) catch _ { return }
   expect season.games.sum(game => game.possessions.size) == 2
 }
+
+test "an invisible character doesn't make a second game or player" {
+  row: Str = each(
+    "g1\u{a0},c d,a b,0",
+    "\u{feff}g1,c d,a b,0",
+    "g2,c d,a\u{a0}b,0",
+    "g2,c d,a\u{200b} b,0",
+    "g2,c d,a\u{1} a\u{2},0",
+  )
+
+  expect refusal("{header}g1,a b,c d,2\n{row}\n")?.line == 3
+}
+
+test "two stray quotes don't turn the rows between them into a game's ID" {
+  expect refusal("{header}\"g1,a,b,2\ng1,b,a,0\ng1\",a,b,3\n")?.line == 2
+}
