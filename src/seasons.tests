@@ -1,3 +1,5 @@
+import unicode
+
 const header = "game,offense,defense,margin\n"
 
 test "rows are gathered into games, and everything is sorted" {
@@ -79,4 +81,40 @@ test "an invisible character doesn't make a second game or player" {
 
 test "two stray quotes don't turn the rows between them into a game's ID" {
   expect refusal("{header}\"g1,a,b,2\ng1,b,a,0\ng1\",a,b,3\n")?.line == 2
+}
+
+// Unicode's own lists of the characters that are drawn as a gap, or not at all.
+fn invisible_chars() -> List<Char> {
+  var found = List<Char>()
+  for property in ["White_Space", "Control", "Default_Ignorable_Code_Point"] {
+    ranges = unicode.property_ranges(property) else panic("Unicode has that property")
+    for range in ranges.chunks(2) {
+      for code in range[0]..=range[1] { found.push(Char.of(u32(code)) else panic("it's valid")) }
+    }
+  }
+
+  found
+}
+
+fn reading(row: Str) -> Season? {
+  parse("{header}g1,a b,c d,2\n{row}\n") catch _ { none }
+}
+
+test "a row that's accepted means what it looks like, whatever is invisible in it" {
+  row = "\"g1\",\"c d\",\"a b\",\"10\""
+  at = each(0..=row.size)
+  (before, after) = (row[..at], row[at..])
+  as_it_looks = [reading(before + after), reading("{before} {after}")]
+  for invisible in invisible_chars() {
+    read = reading("{before}{invisible}{after}")
+    expect read is none or as_it_looks.has(read)
+  }
+}
+
+test "any other character is kept in an ID" (c: Char) {
+  if invisible_chars().has(c) or c is '"' | ',' | ';' | '|' { return }
+
+  season = parse("{header}game {c},a{c},{c}b,2")
+  expect season.games[0].id == "game {c}"
+  expect season.players.has("a{c}") and season.players.has("{c}b")
 }
