@@ -29,6 +29,8 @@
 - A game's rows needn't be adjacent. A repeated row is another possession.
 - Each side has one or more players, and the sides may differ in size. No player is in a row twice.
 - A player ID can't contain `,`, `;` or `|`, since that's probably a lineup with the wrong separator.
+- No ID can contain an invisible character, such as a no-break or zero-width space, a control
+  character or a direction mark. A game's ID may have plain spaces inside it.
 - There must be at least two games, and at least as many games as `--folds`.
 - Penalties are positive, and a repeated one counts once. One below 1e-11 times the busiest player's
   possessions stops the run even if it would lose, since rounding would decide the effects. So does
@@ -36,7 +38,6 @@
 - A tie in held-out error goes to the larger penalty. The report says if the smallest or largest
   candidate won, unless all of them tied.
 - A player who is only in held-out games is predicted to have no effect.
-- A control character or a direction mark in an ID is printed as U+FFFD.
 - Players are ranked by their printed effect, and then by ID as text.
 - Players who are always on court together may also be in a wider group, whose equations use the
   first of them. A group of more than 12 is named in full, but its equations are only counted.

@@ -153,22 +153,6 @@ test "players who never meet the rest of the league are marked as a pool" with s
   })
 }
 
-test "an ID can't send control characters to the terminal" with scenarios {
-  with_tool(() => {
-    text = report_on(["a\u{1b}c b,v w"])
-    expect text.contains("group 1: a\u{fffd}c b\n") and not text.contains("\u{1b}")
-  })
-}
-
-test "an ID is spelled the same way in its group and beside its effect" with scenarios {
-  with_tool(() => {
-    text = report_on(["z\u{200e} b,v w"])
-    expect text.contains("group 1: b z\u{fffd}\n")
-    expect text.contains("\nz\u{fffd}        0.00            2  group 1\n")
-    expect text.contains("\nz         0.00            2\n")
-  })
-}
-
 fn failed(message: Str) -> CommandResult {
   CommandResult { exit_code: 1, stderr: "impact: {message}\n" }
 }
@@ -188,6 +172,15 @@ test "input that can't be analyzed gets a reason, and no report" with scenarios 
       == failed("3 folds need at least 3 games, but the input has 2")
     expect run_command("duel.csv --penalties 1,1e-20")
       == failed("the penalty 1e-20 is too small to fit this data accurately")
+  })
+}
+
+test "an ID can't send control characters to the terminal, or pass for another" with scenarios {
+  with_tool(() => {
+    for (id, code) in [("a\u{1b}c", "001B"), ("z\u{200e}", "200E")] {
+      expect run_command("- --penalties 1", input: csv_of(["g1,z,v,0", "g2,{id} b,v w,0"]))
+        == failed("line 3: an ID has the invisible character U+{code}")
+    }
   })
 }
 

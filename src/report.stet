@@ -1,5 +1,4 @@
 // Lays out the results as text.
-import printf
 import unicode
 import ./collinearity { Equation, Findings, Group }
 import ./folds { Folds }
@@ -113,7 +112,7 @@ fn pool_members(season: Season, pool: [Player], all_pools: [List<Player>]) -> Te
 fn is_most_of_league(season: Season, pool: [Player]) -> Bool { 2 * pool.size > season.players.size }
 
 fn names(season: Season, players: [Player]) -> Text {
-  players.map(player => printf.replace_control_chars(season.players[player])).join(" ")
+  players.map(player => season.players[player]).join(" ")
 }
 
 // Returns the groups and pools to mention beside each player's effect.

@@ -1,5 +1,6 @@
 // Reads possessions from CSV, and gathers them into games.
 import csv
+import unicode
 
 part proofs/seasons
 
@@ -47,6 +48,7 @@ pub type Problem =
   | invalid_csv(csv.ErrorKind)
   | missing_column(Text)
   | empty_cell(Text)
+  | invisible_character(Char)
   | wrong_separator(Text)
   | repeated_player(Text)
   | invalid_margin(Text)
@@ -58,6 +60,7 @@ pub fn Problem.message(self) -> Text {
     :invalid_csv(kind) => "{kind.message()}"
     :missing_column(name) => "the header has no column named {name}"
     :empty_cell(column) => "the {column} is empty"
+    :invisible_character(c) => "an ID has the invisible character U+{Int(c).hex(4).upper_ascii()}"
     :wrong_separator(id) => "players must be separated by spaces alone, but found \"{id}\""
     :repeated_player(id) => "player {id} is listed twice"
     :invalid_margin(cell) => "the margin must be a whole number of up to 64 bits, not \"{cell}\""
@@ -154,6 +157,7 @@ fn read_games(
 
     {
       game = cell(rows, "game")
+      check_visible(game)
       games.get_or_insert(game, []).push(parse_possession(rows, edit numbers))
     } catch problem {
       fail InvalidLine { line: rows.line, problem }
@@ -191,10 +195,22 @@ fn parse_possession(row: csv.Reader, edit numbers: Map<Text, Player>) -> Possess
 
 fn add_lineup(ids: Str, edit numbers: Map<Text, Player>, edit on_court: List<Player>) {
   for id in ids.words() {
+    check_visible(id)
     if id.find_in(other_separators) is not none { fail Problem.wrong_separator(id) }
     player = numbers.get_or_insert(id, numbers.size)
     if on_court.has(player) { fail Problem.repeated_player(id) }
     on_court.push(player)
+  }
+}
+
+// An invisible character would make two games or players of what the analyst sees as one. Refusing
+// them also makes every ID safe to print.
+fn check_visible(id: Str) {
+  for c in id.chars {
+    if c is ' '..='~' { continue }
+    if c.is_space() or c.is_unsafe_to_print() or unicode.is_default_ignorable(c) {
+      fail Problem.invisible_character(c)
+    }
   }
 }
 
