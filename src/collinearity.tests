@@ -66,6 +66,10 @@ test "a short-handed possession fixes the level, and leaves the groups" {
   expect described(mixed + ["v w,x", "a b,v w", "a c,v w"]) == ["linked abc"]
 }
 
+test "a newcomer's one short-handed possession doesn't hide a group" {
+  expect described(mixed + ["a b,v w", "a c,v w", "n,x y"]) == ["linked abcnvwxyz", "linked abc"]
+}
+
 test "a player who's always on offense can't be told from the baseline" {
   expect described(["a,x", "a,y", "a,x y"]) == ["linked a"]
 }
