@@ -1,3 +1,4 @@
+import random
 import ./plain { rank }
 import ./samples { League, season_of }
 import ./seasons { Season }
@@ -153,6 +154,31 @@ test "each group is collinear by itself, and its equations are true" (seed: Int)
 
       expect totals.all(total => total.is_zero())
     }
+  }
+}
+
+fn ids_of(season: Season, players: [Player]) -> List<Text> {
+  players.map(player => season.players[player])
+}
+
+// The possession's sides have any sizes. Its players are up to two newcomers, and others from a
+// pool in which most are in no group.
+test "a possession that no group plays in leaves every group named" (seed: Int) {
+  var rng = random.new(seed)
+  rows = each(League.all).rows(seed)
+  before = season_of(rows)
+  findings = findings_of(before)
+  newcomers = List.filled_by(each(0..=2), number => "new{number}")
+  for pool in findings.pools {
+    others = pool.filter(player => not findings.groups.any(group => group.players().has(player)))
+    if others.size < 2 or 2 * others.size <= pool.size + newcomers.size { continue }
+
+    var playing = newcomers + ids_of(before, rng.sample(others, 2 + rng.below(others.size - 1)))
+    rng.shuffle(edit playing)
+    defense = playing.split_off(1 + rng.below(playing.size - 1))
+    after = season_of(rows + ["g0,{playing.join(" ")},{defense.join(" ")},0"])
+    named = findings_of(after).groups.map(group => ids_of(after, group.players()))
+    for group in findings.groups { expect named.has(ids_of(before, group.players())) }
   }
 }
 
