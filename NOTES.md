@@ -12,6 +12,13 @@
   one among the rest. The largest set of players who can all be compared with each other is left out
   of the groups, and the others are named. If that's a tie, the whole pool is named as a group.
   Players who are always on court together are named in either case.
+- **Should a league that's almost a pool be reported as one?** If a player's only possession has
+  unequal sides, the league's appearances no longer add up to a constant, but are still collinear.
+  So everyone is marked as one group, though most can be compared. The alternative is to widen what
+  "pool" means, and mark only the newcomer.
+- **How many of the groups inside a group are named?** There can be too many to list. If more than
+  half of a group's players can all be compared with each other, the groups among the rest are named
+  as well. Otherwise only those who are always on court together are.
 - **When do two candidates tie?** Errors that are equal on paper can differ in a float's last bits, so
   they're rounded to about 12 digits before they're compared. Rule 3 is about those rounded errors.
 

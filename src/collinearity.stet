@@ -40,10 +40,16 @@ pub fn find(gram: [List<Int>]) -> Findings {
   for component in components(gram, units) {
     if is_pool(gram, component.units) {
       pools.push(players_of(component.units))
-      for inner in components(gram, without_core(component)) { groups.push(inner.group()) }
-    } else {
-      groups.push(component.group())
+
+      // Naming the pool is enough for its core. A pool that has none is a group as well.
+      core = component.core()
+      if not core.is_empty() {
+        groups.extend(groups_outside(core, gram, component.units))
+        continue
+      }
     }
+
+    groups.extend(component.groups(gram))
   }
 
   Findings { groups, pools }
@@ -59,8 +65,12 @@ fn players_of(units: [Unit]) -> List<Player> {
   units.flat_map(unit => unit.side + unit.opponents).sorted()
 }
 
-fn Component.group(self) -> Group {
-  :linked(Linked { players: players_of(@units), equations: @equations })
+// The component is a group. If it's mostly core, the groups among its other players are named too.
+fn Component.groups(self, gram: [List<Int>]) -> List<Group> {
+  players = players_of(@units)
+  core = @core()
+  inner = if 2 * core.size > players.size { groups_outside(core, gram, @units) } else { [] }
+  [Group.linked(Linked { players, equations: @equations })] + inner
 }
 
 // Puts every player in a unit, which is usually theirs alone. Two columns x and y are equal exactly
@@ -138,26 +148,33 @@ fn is_pool(gram: [List<Int>], units: [Unit]) -> Bool {
   i128(gram[0][0]) * squares == i128(total) * total
 }
 
-// A pool's own equation connects all its units, and would hide the groups among them. So this sets
-// aside its core: the largest set of players that the data can compare with each other. If no one
-// set is the largest, there's no core, and the whole pool stays a group.
-fn without_core(pool: Component) -> List<Unit> {
-  sets = comparable_sets(pool).sorted_by(players => -players.size)
-  if sets.size > 1 and sets[0].size == sets[1].size { return pool.units }
+// Returns the largest set of players that the data can compare with each other, or nobody if no one
+// set is the largest.
+fn Component.core(self) -> List<Player> {
+  match comparable_sets(self).sorted_by(players => -players.size) {
+    [] => []
+    [first, second, ..] if first.size == second.size => []
+    [first, ..] => first
+  }
+}
 
-  core = Set.of(sets[0])
-  pool.units.filter(unit => not core.has(unit.leader()))
+// The level of a core is tied to every other unit in its component, which would hide the groups
+// among them. So this sets the core aside, and looks again.
+fn groups_outside(core: [Player], gram: [List<Int>], units: [Unit]) -> List<Group> {
+  in_core = Set.of(core)
+  rest = units.filter(unit => not in_core.has(unit.leader()))
+  components(gram, rest).flat_map(inner => inner.groups(gram))
 }
 
 // The data can compare two units exactly if every equation gives them the same weight per player.
-fn comparable_sets(pool: Component) -> List<List<Player>> {
-  units = pool.units.filter(unit => unit.net_size() != 0)
+fn comparable_sets(component: Component) -> List<List<Player>> {
+  units = component.units.filter(unit => unit.net_size() != 0)
   var common = Integer.from_int(1)
   for size in Set.of(units.map(unit => unit.net_size())) { common = common.mul_int(size) }
 
   by_weights = units.group_by(unit => {
     share = common.div_rem_floor(Integer.from_int(unit.net_size())) else panic("it isn't zero")
-    pool.equations.map(
+    component.equations.map(
       equation => equation.weights.get(unit.leader()).map(weight => weight.mul(share.quotient))
     )
   })

@@ -178,7 +178,14 @@ test "a possession that no group plays in leaves every group named" (seed: Int) 
     defense = playing.split_off(1 + rng.below(playing.size - 1))
     after = season_of(rows + ["g0,{playing.join(" ")},{defense.join(" ")},0"])
     named = findings_of(after).groups.map(group => ids_of(after, group.players()))
-    for group in findings.groups { expect named.has(ids_of(before, group.players())) }
+    for group in findings.groups {
+      // Sitting out a possession does break an equation that has a constant.
+      if group is :linked(linked) and linked.equations.any(each => not each.constant.is_zero()) {
+        continue
+      }
+
+      expect named.has(ids_of(before, group.players()))
+    }
   }
 }
 
