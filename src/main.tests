@@ -95,6 +95,19 @@ test "the seed and the number of folds each change the held-out error" with scen
   })
 }
 
+// Each game's matchups say nothing about the other's, so every penalty has the same error. In
+// floats they differ in the last bit, on either side of a number with 40 bits.
+test "a tie goes to the larger penalty, wherever the error's last bits fall" with scenarios {
+  stints = [
+    ("g1,c e a,d b f", "22330"),
+    ("g1,e f a,c", "23121"),
+    ("g2,a d e,f", "22231111031023312"),
+  ]
+  lines =
+    stints.flat_map(((stint, margins)) => margins.char_list().map(margin => "{stint},{margin}"))
+  with_tool(() => expect_true_report(lines, [1.0, 10.0, 100.0], 0))
+}
+
 // Plays the matchups, such as "a b,c d", in each of two games, beside five well-mixed players.
 fn report_on(matchups: [Text]) -> Text {
   mixed: List<Text> = ["v w,x y", "v x,w y", "v y,w x", "v z,x y", "x y,v w"]
