@@ -12,16 +12,21 @@ pub data Score { penalty: Penalty, by_fold: List<F64>, error: F64 }
 // The scores are in order of penalty. The model is fitted to every game, at the chosen penalty.
 pub data Estimate { scores: List<Score>, penalty: Penalty, model: Model }
 
+// No other error is lower by more than a part in 10^12.
+spec fn is_unbeaten(score: Score, scores: [Score]) -> Bool {
+  every other in scores { score.error <= other.error * 1.000_000_000_001 }
+}
+
 spec fn wins(chosen: Score, scores: [Score]) -> Bool {
-  every score in scores {
-    chosen.error < score.error or (chosen.error == score.error and chosen.penalty >= score.penalty)
+  is_unbeaten(chosen, scores) and every score in scores {
+    score.penalty <= chosen.penalty or not is_unbeaten(score, scores)
   }
 }
 
 // The score comes from every fold, at its own penalty.
 spec fn is_held_out_score(score: Score, season: Season, dealt: Folds) -> Bool {
   score.by_fold.size == dealt.count
-    and identical(score.error, mean_error(score.by_fold, season))
+    and identical(score.error, score.by_fold.sum() / F64(season.possession_count()))
     and every fold in 0..dealt.count {
       is_held_out_error(score.by_fold[fold], season, dealt.split(fold), score.penalty)
     }
@@ -60,7 +65,7 @@ pub fn estimate(season: Season, dealt: Folds, candidates: [Penalty]) -> Estimate
     every score in result.scores { is_held_out_score(score, season, dealt) }
   }
 
-  // The chosen penalty is a candidate. None has a lower error, and no larger one has the same.
+  // The chosen penalty is a candidate. None beats it, and every larger one is beaten.
   claim if succeeds { candidates.has(result.penalty) }
   claim if succeeds {
     any chosen in result.scores {
