@@ -20,7 +20,8 @@
   half of a group's players can all be compared with each other, the groups among the rest are named
   as well. Otherwise only those who are always on court together are.
 - **When do two candidates tie?** Errors that are equal on paper can differ in a float's last bits, so
-  they're rounded to about 12 digits before they're compared. Rule 3 is about those rounded errors.
+  one that's within a part in 10^12 of the least ties with it. Rule 3 allows that much. With margins
+  far beyond basketball's, such as a million, rounding can exceed it and still break a tie.
 
 ## Rules that must always hold
 1. A game is never split between fitting and validation, and each game is held out exactly once.

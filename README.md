@@ -52,9 +52,9 @@ Two players who are in no group can be compared, unless a pool has one and not t
   those games' possessions. The final fit is to every game, at the chosen penalty. Solving for the
   effects is in floats, and isn't proved.
 - *The penalty is your best candidate.* Each candidate is scored once, and nothing else is. Its score
-  comes from every fold, as predicted by a fit to the others at that penalty. The chosen penalty is a
-  candidate, none has a lower score, and no larger one has the same. The arithmetic of predicting a
-  margin and averaging the errors is only tested.
+  comes from every fold, as predicted by a fit to the others at that penalty. The chosen penalty is
+  the largest candidate whose score is within a part in 10^12 of the least. Predicting a fold's
+  margins and adding up its errors is only tested.
 
 **Checked on every run.** Collinearity is decided in integers, with no tolerance, and each equation
 is checked against the appearance counts before it's used. Each fit is put back into its equations

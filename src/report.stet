@@ -29,7 +29,7 @@ pub fn penalties(estimate: Estimate, dealt: Folds, seed: Int) -> Text {
 
 fn advice(estimate: Estimate) -> Text {
   scores = estimate.scores
-  if scores.all(score => score.error == scores[0].error) {
+  if scores.all(score => score.is_best(scores)) {
     ""
   } else if estimate.penalty == scores[0].penalty {
     "The smallest candidate won, so a smaller one may do better.\n"

@@ -131,7 +131,8 @@ fn score_each(season: Season, dealt: Folds, penalties: [Penalty]) -> List<Score>
       is_held_out_error(errors[fold], season, dealt.split(fold), penalty)
     }
 
-    scores.push(Score { penalty, by_fold: errors, error: mean_error(errors, season) })
+    error = errors.sum() / F64(season.possession_count())
+    scores.push(Score { penalty, by_fold: errors, error })
   }
 
   scores
@@ -154,10 +155,6 @@ fn held_out_errors(season: Season, split: Split, penalties: [Penalty]) -> List<F
   penalties.map(penalty => total_error(ridge.fit(products, penalty), season, split.held_out))
 }
 
-fn mean_error(by_fold: [F64], season: Season) -> F64 {
-  without_noise(by_fold.sum() / F64(season.possession_count()))
-}
-
 fn total_error(model: Model, season: Season, games: [Int]) -> F64 {
   games.sum(game => squared_error(model, season.games[game]))
 }
@@ -166,20 +163,21 @@ fn squared_error(model: Model, game: Game) -> F64 {
   game.possessions.sum(possession => (F64(possession.margin) - model.predict(possession)).powi(2))
 }
 
-// Keeps 40 bits, or about 12 digits, so that rounding doesn't choose between errors that are equal.
-fn without_noise(error: F64) -> F64 {
-  (fraction, exponent) = error.frexp()
-  fraction.ldexp(40).round().ldexp(exponent - 40)
-}
+// Errors that are equal on paper can differ in a float's last bits, so this much is still a tie.
+const tie_ratio = 1.000_000_000_001
 
-expect without_noise(0.1 + 0.2) == without_noise(0.3)
-expect without_noise(0.3) < without_noise(0.300_000_000_001)
+// Whether the score has the least error, or ties with it.
+pub fn Score.is_best(self, scores: [Score]) -> Bool {
+  claim result == is_unbeaten(self, scores)
+
+  scores.all(other => @error <= other.error * tie_ratio)
+}
 
 // A tie goes to the larger penalty, which claims less about the players.
 fn best(scores: [Score]) -> Score {
-  require scores.size > 0, every score in scores { score.error >= 0.0 }
   claim any score in scores { identical(score, result) }
   claim wins(result, scores)
 
-  scores.min_by(score => (score.error, -score.penalty)) else panic("there's at least one score")
+  tied = scores.filter(score => score.is_best(scores))
+  tied.max_by(score => score.penalty) else panic("the least error ties with itself")
 }

@@ -69,7 +69,7 @@ test "the scores and the final fit match a model that refits for each game" (see
 
   chosen =
     found.scores.first_where(score => score.penalty == found.penalty) else panic("not a candidate")
-  expect found.scores.all(score => chosen.error <= score.error)
+  expect found.scores.all(score => chosen.error <= score.error * (1.0 + 1e-12))
   expected = plain_fit(everything, players, found.penalty)
   for i, weight in found.model.effects + [found.model.baseline] {
     expect is_close(weight, expected[i])
@@ -113,7 +113,7 @@ test "rounding doesn't break a tie" {
 
   season = season_of(lines.split(';').map(line => "{line}"))
   found = estimate(season, folds.deal(2, 2, 0), [1.0, 3.0, 10.0])
-  expect found.scores.all(score => score.error == found.scores[0].error)
+  expect found.scores.all(score => score.is_best(found.scores))
   expect found.penalty == 10.0
 }
 
