@@ -45,7 +45,8 @@ Two players who are in no group can be compared, unless a pool has one and not t
 ## How sure it is
 **Proved,** for every input that's accepted. That valid input is accepted is only tested.
 - *Rows become games.* The rows with one game ID become one game, which has a possession for each of
-  them, with its margin, and no others. Reading each row's players is only tested.
+  them, with its margin, and no others. Every row has a game ID, and a number for its margin. Reading
+  each row's players is only tested, and so is refusing an ID with an invisible character.
 - *No game is split.* Every game is held out in exactly one fold and fitted in all the others. No
   fold has one game ID on both sides, or an empty side.
 - *A fit reads only its own games.* It's given the penalty and sums, which are exactly the totals of

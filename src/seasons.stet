@@ -88,15 +88,23 @@ spec fn margins_in(records: [Record], names: [List<u8>], id: [u8]) -> List<Int> 
     .map(record => parsed_int(cell_of(record, names, "margin")) else 0)
 }
 
-// `table` is a header and then the records. Every record's game is in the season, and each game has
-// one possession for each record with its ID, with that record's margin, and no others.
+// The record names its game, and its margin is a number.
+spec fn is_complete(record: Record, names: [List<u8>]) -> Bool {
+  cell_of(record, names, "game").size > 0
+    and parsed_int(cell_of(record, names, "margin")) is not none
+}
+
+// `table` is a header and then the records. Every record is complete, and its game is in the
+// season. Each game has one possession for each record with its ID, with that record's margin, and
+// no others.
 spec fn has_games_of(season: Season, table: [Record]) -> Bool {
   if table.size == 0 { return false }
   names = table[0].map(name => name.trim().lower_ascii())
   records = table[1..]
-  (every record in records {
-    any game in season.games { game.id == cell_of(record, names, "game") }
-  })
+  (every record in records { is_complete(record, names) })
+    and (every record in records {
+      any game in season.games { game.id == cell_of(record, names, "game") }
+    })
     and every game in season.games {
       game.possessions.size > 0
         and is_permutation(margins(game.possessions), margins_in(records, names, game.id))
@@ -146,6 +154,10 @@ fn read_games(
     is_gathered(result, records_left(old rows), names_of(old rows))
   }
 
+  claim if succeeds {
+    every record in records_left(old rows) { is_complete(record, names_of(old rows)) }
+  }
+
   var games = Map<Text, List<Possession>>()
   spec var done: List<Record> = []
   while rows.next() {
@@ -154,6 +166,7 @@ fn read_games(
       and rows.names == (old rows).names
     invariant done + records_left(rows) == records_left(old rows)
     invariant is_gathered(games, done, names_of(old rows))
+    invariant every record in done { is_complete(record, names_of(old rows)) }
 
     {
       game = cell(rows, "game")
@@ -170,7 +183,9 @@ fn read_games(
 }
 
 fn cell(row: csv.Reader, column: Str) -> Str {
-  claim if succeeds { result == cell_of(record_of(row), names_of(row), column) }
+  claim if succeeds {
+    result == cell_of(record_of(row), names_of(row), column) and result.size > 0
+  }
 
   text = (row.get(column) else panic("the header was checked")).trim()
   if text.is_empty() { fail Problem.empty_cell(column) }

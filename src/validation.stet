@@ -25,8 +25,9 @@ spec fn wins(chosen: Score, scores: [Score]) -> Bool {
 
 // The score comes from every fold, at its own penalty.
 spec fn is_held_out_score(score: Score, season: Season, dealt: Folds) -> Bool {
+  possessions = season.games.sum(game => game.possessions.size)
   score.by_fold.size == dealt.count
-    and identical(score.error, score.by_fold.sum() / F64(season.possession_count()))
+    and identical(score.error, score.by_fold.sum() / F64(possessions))
     and every fold in 0..dealt.count {
       is_held_out_error(score.by_fold[fold], season, dealt.split(fold), score.penalty)
     }
