@@ -19,6 +19,10 @@
 - **How many of the groups inside a group are named?** There can be too many to list. If more than
   half of a group's players can all be compared with each other, the groups among the rest are named
   as well. Otherwise only those who are always on court together are.
+- **Should IDs that are nearly the same be refused?** They're taken as written. So `G1` and `g1` are
+  two games, as are Unicode's two spellings of `é`, and those can fall in different folds. A lineup
+  written `1-2-3` is one player, and `[1 2 3]` has the players `[1` and `3]`. Refusing these would
+  catch slips, but would also refuse IDs that are meant that way.
 - **When do two candidates tie?** Errors that are equal on paper can differ in a float's last bits, so
   one that's within a part in 10^12 of the least ties with it. Rule 3 allows that much. With margins
   far beyond basketball's, such as a million, rounding can exceed it and still break a tie.

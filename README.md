@@ -35,7 +35,7 @@ possessions. For the example, it includes:
 
 - A **group** is a set of players whose appearances are exactly collinear. Each member gets a number,
   but the penalty decided how they share it. `[p03]` is 1 when p03 is on offense, -1 on defense and
-  0 on the bench, so p03 always plays beside one of p04 and p05.
+  0 on the bench, so p03 always plays beside one of p04 and p05. One group may lie inside another.
 - A **pool** is a set of players whose effects could all rise by the same amount and fit as well.
   With five a side that's true of everyone, which is harmless: effects are relative to the average
   player. But with several pools, as when two leagues never meet, don't compare across them.
@@ -69,10 +69,11 @@ options, or the report.
 - That's also done at the smallest accepted penalty, where a fit is right to 13 digits of its largest
   number. The next float below that penalty is refused.
 - In one full simulated season, every effect and count is checked against a 36-digit solution.
+- A possession among other players doesn't hide a group, in a pool where most are in no group.
 - The order of the rows and the number of cores don't change the report.
 
 ## Size
 With five candidates on four cores, a season (246,000 possessions, 540 players) took half a second.
 Ten times the possessions with 3,000 players took 32 s and 1 GB. Memory grows with the square of the
 number of players, and time with its cube. Having fewer distinct lineups than players is slower:
-1,200 players in 800 random matchups took 67 s.
+1,200 players in 800 random matchups took 39 s.
