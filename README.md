@@ -18,11 +18,15 @@ offense's points minus the defense's on that possession.
     g1,p01 p02 p08 p11 p14,p03 p04 p06 p07 p13,2
     g1,p03 p04 p06 p07 p13,p01 p02 p08 p11 p14,2
 
+IDs are taken as written, so `G1` and `g1` are two games, and `1-2-3` is one player.
+
 ## The model
 A margin is predicted as a baseline, plus the offense's effects, minus the defense's. The fit
 minimizes the sum of squared errors plus the penalty times the sum of squared effects, and leaves
 the baseline unpenalized. Each group of games is predicted from a fit to the others. The candidate
-with the least mean squared error over all possessions is then fitted to every game.
+with the least mean squared error over all possessions is then fitted to every game. Errors within a
+part in 10^12 tie, and the larger penalty wins. Rounding can break a tie when margins are near a
+million.
 
 ## Reading the report
 It shows each candidate's error, the collinear players, and everyone's effect in points per 100
@@ -36,6 +40,7 @@ possessions. For the example, it includes:
 - A **group** is a set of players whose appearances are exactly collinear. Each member gets a number,
   but the penalty decided how they share it. `[p03]` is 1 when p03 is on offense, -1 on defense and
   0 on the bench, so p03 always plays beside one of p04 and p05. One group may lie inside another.
+  A large group may hold smaller relations that aren't listed.
 - A **pool** is a set of players whose effects could all rise by the same amount and fit as well.
   With five a side that's true of everyone, which is harmless: effects are relative to the average
   player. But with several pools, as when two leagues never meet, don't compare across them.
