@@ -197,6 +197,57 @@ test "an ID can't send control characters to the terminal, or pass for another" 
   })
 }
 
+test "a lineup in brackets is refused" with scenarios {
+  with_tool(() => {
+    expect run_command("- --penalties 1", input: csv_of(["g1,[1 2],[3 4],2", "g2,[2 1],[4 3],0"]))
+      == failed(`line 2: players must be separated by spaces alone, but found "[1"`)
+    expect run_command("- --penalties 1", input: csv_of(["g1,a b,c d,2", `g2,a c,b d},0`]))
+      == failed(`line 3: players must be separated by spaces alone, but found "d}"`)
+  })
+}
+
+test "hyphens, capitals and a game's brackets are taken as written" with scenarios {
+  input = """
+    game,offense,defense,margin
+    G1 (OT),1-2-3 a,c d,2
+    G1 (OT),c d,a b,0
+    G1 (OT),1-2-3 c,a d,2
+    G1 (OT),1-2-3 d,a b,2
+    g1 (OT),1-2-3 a,c d,0
+    g1 (OT),1-2-3 d,a c,2
+    g1 (OT),1-2-3 a,b c,3
+    g1 (OT),a b,1-2-3 c,2
+
+    """
+  expected = """
+    2 games, 8 possessions, 5 players
+
+    Validation on whole games (2 folds, seed 0)
+    penalty  mean squared error
+          3            1.702356  chosen
+
+    Players the data can't tell apart
+    No groups found.
+
+    Pools whose level the data can't fix
+    Adding the same amount to everyone in a pool fits as well, so compare only within a pool.
+    pool 1: everyone
+
+    Effects in points per 100 possessions (baseline 145.79)
+    player  effect  possessions
+    1-2-3   +13.92            7
+    d        +5.27            6
+    b        +2.60            4
+    a        +1.30            8
+    c       -23.10            7
+
+    """
+  with_tool(() => {
+    expect run_command("- --penalties 3 --folds 2", input: input)
+      == CommandResult { stdout: expected }
+  })
+}
+
 test "a wrong option is refused by name" with scenarios {
   with_tool(() => {
     for list in ["0", "-1", "1,,2", "nan", "inf", "1e999", "1e-999", "1 --penalties 2"] {
