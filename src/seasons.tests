@@ -1,4 +1,6 @@
 import unicode
+import ./plain
+import ./samples { League, csv_of }
 
 const header = "game,offense,defense,margin\n"
 
@@ -111,8 +113,38 @@ test "a row that's accepted means what it looks like, whatever is invisible in i
   }
 }
 
+test "lineups that are written as lists are refused, or have the same players" (seed: Int) {
+  (opening, closing): (Str, Str) = each(("", ""), ("[", "]"), ("[ ", " ]"), ("c(", ")"), (`{`, `}`))
+  separator: Str = each(" ", ", ", ";", " | ")
+  lines = League.small.rows(seed)
+  listed = plain.rows_of(lines).map(row => {
+    cells = [row.offense, row.defense].map(ids => "\"{opening}{ids.join(separator)}{closing}\"")
+    "{row.game},{cells.join(",")},{row.margin}"
+  })
+
+  expect refusal(csv_of(listed)) is not none or parse(csv_of(listed)) == parse(csv_of(lines))
+}
+
+const list_marks = `,;|[](){}`
+
+test "just the marks of a list are refused, anywhere in a player's ID and nowhere in a game's" {
+  c = Char(u8(each(33..=126)))
+  id: Text = each("{c}", "{c}77", "7{c}7", "77{c}")
+  escaped = id.replace("\"", "\"\"")
+  expect parse("{header}\"{escaped}\",p1,p2,2").games[0].id == id
+
+  for sides in ["\"{escaped} p1\",p2", "p1,\"p2 {escaped}\""] {
+    text = "{header}g,p1,p2,2\ng,{sides},2"
+    if list_marks.contains("{c}") {
+      expect refusal(text) == InvalidLine { line: 3, problem: :wrong_separator(id) }
+    } else {
+      expect parse(text).players.has(id)
+    }
+  }
+}
+
 test "any other character is kept in an ID" (c: Char) {
-  if invisible_chars().has(c) or c is '"' | ',' | ';' | '|' { return }
+  if invisible_chars().has(c) or c == '"' or list_marks.contains("{c}") { return }
 
   season = parse("{header}game {c},a{c},{c}b,2")
   expect season.games[0].id == "game {c}"
