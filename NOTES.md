@@ -23,7 +23,6 @@ None.
   Unicode's two spellings of `é`.
 - A game's rows needn't be adjacent. A repeated row is another possession.
 - Each side has one or more players, and the sides may differ in size. No player is in a row twice.
-- A player ID can't contain `,`, `;` or `|`, since that's probably a lineup with the wrong separator.
 - No ID can contain an invisible character, such as a no-break or zero-width space, a control
   character or a direction mark. A game's ID may have plain spaces inside it.
 - There must be at least two games, and at least as many games as `--folds`.

@@ -18,7 +18,8 @@ offense's points minus the defense's on that possession.
     g1,p01 p02 p08 p11 p14,p03 p04 p06 p07 p13,2
     g1,p03 p04 p06 p07 p13,p01 p02 p08 p11 p14,2
 
-IDs are taken as written, so `G1` and `g1` are two games, and `1-2-3` is one player.
+IDs are taken as written, so `G1` and `g1` are two games, and `1-2-3` is one player. But a player's
+ID can't contain any of `, ; | [ ] ( ) { }`, so a lineup such as `[a b c]` is refused. A game's ID can.
 
 ## The model
 A margin is predicted as a baseline, plus the offense's effects, minus the defense's. The fit

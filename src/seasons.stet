@@ -69,8 +69,9 @@ pub fn Problem.message(self) -> Text {
 
 const columns: List<Text> = ["game", "offense", "defense", "margin"]
 
-// If an ID could hold these, a lineup written as a;b;c would silently count as one player.
-const other_separators = ascii_set(",;|")
+// If an ID could hold these, a lineup written as a;b;c would silently count as one player, and one
+// written as [a b c] would have the new players [a and c].
+const other_separators = ascii_set(`,;|[](){}`)
 
 // A CSV record, as its cells.
 type Record = List<List<u8>>
