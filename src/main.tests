@@ -248,6 +248,18 @@ test "hyphens, capitals and a game's brackets are taken as written" with scenari
   })
 }
 
+// With just one game, a file whose players are accepted stops at the next check, before any fit.
+test "10,001 players are refused, and 10,000 aren't" with scenarios {
+  rows = List.filled_by(5000, at => "g1,a-{at},b-{at},2")
+  with_tool(() => {
+    expect run_command("- --penalties 1", input: csv_of(rows + ["g1,b-1,a-0,2"]))
+      == failed("2 folds need at least 2 games, but the input has 1")
+    expect run_command("- --penalties 1", input: csv_of(rows + ["g1,b-1,new,2"])) == failed(
+      "the input has 10001 players, but at most 10000 can be fitted (spaces separate players)"
+    )
+  })
+}
+
 test "a wrong option is refused by name" with scenarios {
   with_tool(() => {
     for list in ["0", "-1", "1,,2", "nan", "inf", "1e999", "1e-999", "1 --penalties 2"] {
