@@ -22,6 +22,9 @@ pub type Season { pub readonly players: List<Text>, pub readonly games: List<Gam
     every earlier in 0..later { @games[earlier].id < @games[later].id }
   }
 
+  // Every matrix is sized by a season's players, so this bounds them all.
+  claim @players.size <= 10_000
+
 pub fn Season.every_game(self) -> List<Int> {
   claim result == range_list(0, @games.size)
 
