@@ -25,6 +25,7 @@ None.
 - Each side has one or more players, and the sides may differ in size. No player is in a row twice.
 - No ID can contain an invisible character, such as a no-break or zero-width space, a control
   character or a direction mark. A game's ID may have plain spaces inside it.
+- A bad row is reported before too many players, and too many players before too few games.
 - There must be at least two games, and at least as many games as `--folds`.
 - Penalties are positive, and a repeated one counts once. One below 1e-11 times the busiest player's
   possessions stops the run even if it would lose, since rounding would decide the effects. So does

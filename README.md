@@ -21,6 +21,8 @@ offense's points minus the defense's on that possession.
 IDs are taken as written, so `G1` and `g1` are two games, and `1-2-3` is one player. But a player's
 ID can't contain any of `, ; | [ ] ( ) { }`, so a lineup such as `[a b c]` is refused. A game's ID can.
 
+The limit is 10,000 players, and a file with more is refused as soon as it has been read.
+
 ## The model
 A margin is predicted as a baseline, plus the offense's effects, minus the defense's. The fit
 minimizes the sum of squared errors plus the penalty times the sum of squared effects, and leaves

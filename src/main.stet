@@ -79,6 +79,9 @@ fn main() -> u8 {
       io.Error(e) => "{e}"
       NotUtf8(_) => "the input isn't UTF-8 text"
       seasons.InvalidLine(e) => "line {e.line}: {e.problem.message()}"
+      seasons.TooManyPlayers(e) =>
+        "the input has {e.found} players, but at most {seasons.max_players} can be fitted"
+          + " (spaces separate players)"
       TooFewGames(e) =>
         "{e.needed} folds need at least {e.needed} games, but the input has {e.found}"
       ridge.PenaltyTooSmall(e) => "the penalty {e.penalty} is too small to fit this data accurately"

@@ -70,6 +70,11 @@ pub fn Problem.message(self) -> Text {
   }
 }
 
+// A fit's memory grows with the square of the number of players.
+pub const max_players = 10_000
+
+pub data TooManyPlayers { found: Size }
+
 const columns: List<Text> = ["game", "offense", "defense", "margin"]
 
 // If an ID could hold these, a lineup written as a;b;c would silently count as one player, and one
@@ -128,6 +133,9 @@ pub fn parse(text: Str) -> Season {
   } catch csv.ParseError(e) {
     fail InvalidLine { line: e.line, problem: :invalid_csv(e.kind) }
   }
+
+  // This waits for the last row, so that it can give the whole file's count.
+  if numbers.size > max_players { fail TooManyPlayers { found: numbers.size } }
 
   sorted_season(numbers.keys(), games)
 }

@@ -30,7 +30,7 @@ test "spaces around a game's ID don't make it a second game" {
 }
 
 fn refusal(text: Str) -> InvalidLine? {
-  _ = parse(text) catch e { return e }
+  _ = parse(text) catch InvalidLine(e) { return e }
   none
 }
 

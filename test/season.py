@@ -38,11 +38,15 @@ def simulate():
                 offense, defense = defense, offense
 
 
-def report_on(rows, penalties="1,600,100000"):
+def run_on(rows, penalties, **options):
     with open("season.csv", "w") as file:
         file.writelines(["game,offense,defense,margin\n", *rows])
     command = [os.environ["PROGRAM"], "season.csv", "--penalties", penalties, "--seed", "7"]
-    return subprocess.run(command, check=True, stdout=subprocess.PIPE, text=True).stdout
+    return subprocess.run(command, stdout=subprocess.PIPE, text=True, **options)
+
+
+def report_on(rows, penalties="1,600,100000"):
+    return run_on(rows, penalties, check=True).stdout
 
 
 def normal_equations(rows, players):
@@ -115,6 +119,13 @@ for penalty, text in [("600", report), (smallest, report_on(rows, smallest))]:
         effect, count = printed[player]
         assert Decimal(effect) == round(100 * weights[at], 2), (penalty, player, effect, weights[at])
         assert int(count) == gram[at][at], (player, count)
+
+# Joined by hyphens, each lineup is a player. There are far too many of those to start a fit.
+joined = [row.replace(" ", "-") for row in rows]
+count = len({side for row in joined for side in row.split(",")[1:3]})
+refused = run_on(joined, "600", stderr=subprocess.PIPE, timeout=30)
+assert (refused.returncode, refused.stdout) == (1, ""), refused
+assert f" {count} players, but at most 10000 can be fitted" in refused.stderr, refused
 
 rng.shuffle(rows)
 if hasattr(os, "sched_setaffinity"):
