@@ -210,24 +210,27 @@ fn parse_possession(row: csv.Reader, edit numbers: Map<Text, Player>) -> Possess
     result.margin == parsed_int(cell_of(record_of(row), names_of(row), "margin"))
   }
 
-  var on_court = List<Player>()
-  add_lineup(cell(row, "offense"), edit numbers, edit on_court)
-  offense_size = on_court.size
-  add_lineup(cell(row, "defense"), edit numbers, edit on_court)
+  var on_court = Set<Player>()
+  offense = parse_lineup(cell(row, "offense"), edit numbers, edit on_court)
+  defense = parse_lineup(cell(row, "defense"), edit numbers, edit on_court)
 
   digits = cell(row, "margin")
   margin = digits.to_int() else fail Problem.invalid_margin(digits)
-  Possession { offense: on_court[..offense_size], defense: on_court[offense_size..], margin }
+  Possession { offense, defense, margin }
 }
 
-fn add_lineup(ids: Str, edit numbers: Map<Text, Player>, edit on_court: List<Player>) {
-  for id in ids.words() {
+fn parse_lineup(
+  ids: Str,
+  edit numbers: Map<Text, Player>,
+  edit on_court: Set<Player>,
+) -> List<Player> {
+  ids.words().map(id => {
     check_visible(id)
     if id.find_in(other_separators) is not none { fail Problem.wrong_separator(id) }
     player = numbers.get_or_insert(id, numbers.size)
-    if on_court.has(player) { fail Problem.repeated_player(id) }
-    on_court.push(player)
-  }
+    if not on_court.add(player) { fail Problem.repeated_player(id) }
+    player
+  })
 }
 
 // An invisible character would make two games or players of what the analyst sees as one. Refusing

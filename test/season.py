@@ -120,12 +120,14 @@ for penalty, text in [("600", report), (smallest, report_on(rows, smallest))]:
         assert Decimal(effect) == round(100 * weights[at], 2), (penalty, player, effect, weights[at])
         assert int(count) == gram[at][at], (player, count)
 
-# Joined by hyphens, each lineup is a player. There are far too many of those to start a fit.
+# Too many players are refused at once: when hyphens make each lineup a player, or all are in one row.
 joined = [row.replace(" ", "-") for row in rows]
-count = len({side for row in joined for side in row.split(",")[1:3]})
-refused = run_on(joined, "600", stderr=subprocess.PIPE, timeout=30)
-assert (refused.returncode, refused.stdout) == (1, ""), refused
-assert f" {count} players, but at most 10000 can be fitted" in refused.stderr, refused
+crowded = [f"g1,{' '.join(map(str, range(1_000_000)))},a,2\n", "g2,a,b,0\n"]
+for misread in (joined, crowded):
+    count = len({player for row in misread for side in row.split(",")[1:3] for player in side.split()})
+    refused = run_on(misread, "600", stderr=subprocess.PIPE, timeout=30)
+    assert (refused.returncode, refused.stdout) == (1, ""), refused
+    assert f" {count} players, but at most 10000 can be fitted" in refused.stderr, refused
 
 rng.shuffle(rows)
 if hasattr(os, "sched_setaffinity"):
