@@ -18,8 +18,11 @@ pub fn expect_report(report: Str, rows: [Row], penalties: [F64], seed: Int) {
   groups = read_groups(sections[2][1..], rows)
   expect sections.size is 4 | 5
   pools = if sections.size == 5 { read_pools(sections[3][2..], rows) } else { [] }
-  expect_nobody_is_missing(groups, pools, rows)
-  expect_effects(sections[sections.size - 1], rows, chosen, groups, pools)
+  expect_levels(groups, pools, rows)
+
+  members = groups.map(group => group.players)
+  expect_nobody_is_missing(members, pools, rows)
+  expect_effects(sections[sections.size - 1], rows, chosen, members, pools)
 }
 
 fn words(text: Str) -> List<Text> { text.words().map(word => "{word}") }
@@ -65,20 +68,32 @@ fn read_scores(lines: [Str], rows: [Row], halves: [List<Row>], penalties: [F64])
   penalties[winner]
 }
 
-// Checks each group's explanation, and returns the players of each.
-fn read_groups(lines: [Str], rows: [Row]) -> List<List<Text>> {
-  var groups = List<List<Text>>()
+// `tied_to` is a position among the pools.
+data Group { players: List<Text>, is_unit: Bool, tied_to: Int? }
+
+// Checks each group's explanation, unless it's a tie to a pool.
+fn read_groups(lines: [Str], rows: [Row]) -> List<Group> {
+  var groups = List<Group>()
   if lines == ["No groups found."] { return groups }
 
   for entry in lines[1..].join("\n").split_text("group ").list()[1..] {
     entry_lines = entry.lines()
     names = entry_lines[0].strip_prefix("{groups.size + 1}: ") else panic("a wrong number: {entry}")
-    expect_explanation(entry_lines[1..].map(line => line.trim()), words(names), rows)
-    groups.push(words(names))
+    players = words(names)
+    explanation = entry_lines[1..].map(line => line.trim())
+    tied_to = read_tie(explanation)
+    if tied_to is none { expect_explanation(explanation, players, rows) }
+    groups.push(Group { players, is_unit: explanation[0].starts_with("always"), tied_to })
   }
 
   expect not groups.is_empty()
   groups
+}
+
+fn read_tie(explanation: [Str]) -> Int? {
+  [line] = explanation else return none
+  digits = try line.strip_prefix("tied to the level of pool ")
+  digits.to_int().map(pool => pool - 1)
 }
 
 fn expect_explanation(lines: [Str], group: [Text], rows: [Row]) {
@@ -128,7 +143,7 @@ fn value_of(sum: Str, row: Row) -> Int {
   })
 }
 
-// Checks that each pool's appearances add up to a constant, and returns the players of each.
+// Checks how each pool is described, and returns the players of each.
 fn read_pools(lines: [Str], rows: [Row]) -> List<List<Text>> {
   everyone = players_in(rows)
   descriptions = List.filled_by(lines.size, at => {
@@ -148,9 +163,59 @@ fn read_pools(lines: [Str], rows: [Row]) -> List<List<Text>> {
     }
 
     expect text.starts_with("everyone") == (2 * pool.size > everyone.size)
-    expect pool.size > 1 and Set.of(rows.map(row => pool.sum(player => row.sign(player)))).size == 1
+    expect pool.size > 1
     pool
   })
+}
+
+// The first pools' appearances add up to a constant. The others are the comparable majorities of
+// the large, outermost groups, in order, and no such majority is left in its group.
+fn expect_levels(groups: [Group], pools: [List<Text>], rows: [Row]) {
+  ties = groups.filter_map(group => group.tied_to)
+  untied = pools[..pools.size - ties.size]
+  expect ties == List.filled_by(ties.size, at => untied.size + at)
+  for pool in untied {
+    expect Set.of(rows.map(row => pool.sum(player => row.sign(player)))).size == 1
+  }
+
+  tied_pools: List<List<Text>> =
+    groups.map(group => if group.tied_to is some(at) { pools[at] } else { [] })
+  wholes = List.filled_by(groups.size, at => (groups[at].players + tied_pools[at]).sorted())
+  for at, whole in wholes {
+    if groups[at].tied_to is not none {
+      for player in whole { expect is_determined(player, whole, rows) }
+    }
+
+    wider = wholes.filter(other => other.size > whole.size)
+    is_inside = (wider + untied).any(other => whole.all(player => other.has(player)))
+    stays_whole = whole.size <= 12 or groups[at].is_unit or is_inside
+    majority = if stays_whole { [] } else { comparable_majority(whole, rows) }
+    expect tied_pools[at] == if majority == whole { [] } else { majority }
+  }
+}
+
+// Returns nobody unless more than half of the players can be compared with each other.
+fn comparable_majority(players: [Text], rows: [Row]) -> List<Text> {
+  for a in players[..players.size.ceil_div(2)] {
+    alike = players.filter(b => can_compare(a, b, rows))
+    if 2 * alike.size > players.size { return alike }
+  }
+
+  []
+}
+
+// A player is judged along with any who are inseparable from them, and can't be if they cancel out.
+// The data compares two such units exactly if giving them one effect loses rank.
+fn can_compare(a: Text, b: Text, rows: [Row]) -> Bool {
+  everyone = players_in(rows)
+  units = [a, b].map(player => everyone.filter(other => are_inseparable(player, other, rows)))
+  if units.any(unit => rows.all(row => unit.sum(player => row.sign(player)) == 0)) { return false }
+  if units[0] == units[1] { return true }
+
+  both = units[0] + units[1]
+  merged = rows.map(row => both.sum(player => row.sign(player)))
+  others = everyone.filter(player => not both.has(player)).map(player => column(player, rows))
+  plain.rank(others + [merged]) < rank_of(everyone, rows)
 }
 
 fn expect_nobody_is_missing(groups: [List<Text>], pools: [List<Text>], rows: [Row]) {

@@ -6,12 +6,13 @@ pub fn csv_of(rows: [Text]) -> Text { "game,offense,defense,margin\n{rows.join("
 
 pub fn season_of(rows: [Text]) -> Season { seasons.parse(csv_of(rows)) }
 
-pub type League = small | five_a_side
+pub type League = small | five_a_side | newcomers
 
 pub fn League.rows(self, seed: Int) -> List<Text> {
   match self {
     :small => small_rows(seed)
     :five_a_side => five_a_side_rows(seed)
+    :newcomers => newcomer_rows(seed)
   }
 }
 
@@ -75,6 +76,31 @@ fn five_a_side_rows(seed: Int) -> List<Text> {
         rows.push("g{game},{offense.join(" ")},{defense.join(" ")},{rng.between(-1, 4)}")
         swap(edit offense, edit defense)
       }
+    }
+  }
+
+  rows
+}
+
+// Returns the rows of two games in each of one or two leagues that never meet. A league has 6 to 13
+// regulars, who mix two a side. Then come up to 8 newcomers, often on sides of unequal sizes. So a
+// league can be on either side of 12 players, and its regulars on either side of half.
+fn newcomer_rows(seed: Int) -> List<Text> {
+  var rng = random.new(seed), rows = List<Text>()
+  for league in 0..1 + rng.below(2) {
+    regulars = List.filled_by(6 + rng.below(8), number => "r{number}-{league}")
+    newcomers = List.filled_by(1 + rng.below(8), number => "n{number}-{league}")
+    for stint in 0..2 * regulars.size {
+      playing = rng.sample(regulars, 4)
+      sides = "{playing[..2].join(" ")},{playing[2..].join(" ")}"
+      rows.push("g{stint % 2}-{league},{sides},{rng.between(-1, 4)}")
+    }
+
+    for _ in 0..rng.below(4) {
+      var offense = rng.sample(regulars, 2) + rng.sample(newcomers, 1 + rng.below(newcomers.size))
+      rng.shuffle(edit offense)
+      defense = offense.split_off(1 + rng.below(offense.size - 1))
+      rows.push("g0-{league},{offense.join(" ")},{defense.join(" ")},{rng.between(-1, 4)}")
     }
   }
 
