@@ -41,6 +41,11 @@ None.
 - If more than half of a group's players can all be compared with each other, the groups among the
   rest are named as well. Players who are always on court together are named in every case.
 - Players who are always on court together may also be in a wider group, whose equations use the
-  first of them. A group of more than 12 is named in full, but its equations are only counted.
+  first of them.
+- A group of more than 12 that's tied by equations is split if it lies inside no pool and no wider
+  group, and more than half of its players, but not all, can be compared with each other. That
+  majority is a pool, numbered after the other pools, in the order of the groups. The group names and
+  marks only the rest, even if that's one player. Any other group of more than 12 is named in full,
+  but its equations are only counted.
 - A pool of more than half the players is described by who it leaves out, and isn't marked beside
   their effects.

@@ -47,6 +47,10 @@ possessions. For the example, it includes:
 - A **pool** is a set of players whose effects could all rise by the same amount and fit as well.
   With five a side that's true of everyone, which is harmless: effects are relative to the average
   player. But with several pools, as when two leagues never meet, don't compare across them.
+- A group that's **tied to the level of** a pool is collinear together with it: the pool's effects
+  could all rise and fit as well, if the group's moved to make up for that. This is how a league of
+  more than 12 is reported when most of it can still be compared, as when a newcomer's only
+  possession was short-handed.
 
 Two players who are in no group can be compared, unless a pool has one and not the other.
 

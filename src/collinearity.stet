@@ -15,16 +15,24 @@ pub data Unit { side: List<Player>, opponents: List<Player> }
 // The equations are independent, and use only the first player of each unit.
 pub data Linked { players: List<Player>, equations: List<Equation> }
 
-pub type Group = together(Unit) | linked(Linked)
+// Players whose effects can make up for a change in a pool's level. `pool` is a position in
+// `Findings.pools`.
+pub data Tied { players: List<Player>, pool: Int }
 
-// A pool's appearances add up to a constant, so the data can't fix the level of its effects. With
-// equal sides, that's true of the whole league.
+pub type Group = together(Unit) | linked(Linked) | tied(Tied)
+
+// A larger group's equations would be unreadable.
+pub const max_players_for_equations = 12
+
+// The data can't fix the level of a pool's effects. Either its appearances add up to a constant, as
+// the whole league's do with equal sides, or a group is tied to it. The first kind come first.
 pub data Findings { groups: List<Group>, pools: List<List<Player>> }
 
 pub fn Group.players(self) -> List<Player> {
   match self {
     :together(unit) => players_of([unit])
     :linked(linked) => linked.players
+    :tied(tied) => tied.players
   }
 }
 
@@ -36,23 +44,34 @@ pub fn find(gram: [List<Int>]) -> Findings {
 
   units = find_units(gram)
   var groups = units.filter(unit => unit.size() > 1).map(unit => Group.together(unit))
-  var pools = List<List<Player>>()
-  for component in components(gram, units) {
-    if is_pool(gram, component.units) {
-      pools.push(players_of(component.units))
+  outermost = components(gram, units)
+  var pools = outermost.filter_map(component => {
+    if is_pool(gram, component.units) { some(players_of(component.units)) } else { none }
+  })
 
+  for component in outermost {
+    players = players_of(component.units)
+    core = component.core()
+    if pools.has(players) and not core.is_empty() {
       // Naming the pool is enough for its core. A pool that has none is a group as well.
-      core = component.core()
-      if not core.is_empty() {
-        groups.extend(groups_outside(core, gram, component.units))
-        continue
-      }
+      groups.extend(groups_outside(core, gram, component.units))
+    } else if core_becomes_pool(core, players) {
+      rest = players.filter(player => not core.has(player))
+      groups.push(:tied(Tied { players: rest, pool: pools.size }))
+      groups.extend(groups_outside(core, gram, component.units))
+      pools.push(core)
+    } else {
+      groups.extend(component.groups(core, gram))
     }
-
-    groups.extend(component.groups(gram))
   }
 
   Findings { groups, pools }
+}
+
+// A large group has no equations to show who in it can be compared, so marking most of a league
+// would tell the analyst nothing.
+fn core_becomes_pool(core: [Player], players: [Player]) -> Bool {
+  players.size > max_players_for_equations and core.size < players.size < 2 * core.size
 }
 
 fn Unit.leader(self) -> Player { @side[0] }
@@ -66,9 +85,8 @@ fn players_of(units: [Unit]) -> List<Player> {
 }
 
 // The component is a group. If it's mostly core, the groups among its other players are named too.
-fn Component.groups(self, gram: [List<Int>]) -> List<Group> {
+fn Component.groups(self, core: [Player], gram: [List<Int>]) -> List<Group> {
   players = players_of(@units)
-  core = @core()
   inner = if 2 * core.size > players.size { groups_outside(core, gram, @units) } else { [] }
   [Group.linked(Linked { players, equations: @equations })] + inner
 }
@@ -163,7 +181,7 @@ fn Component.core(self) -> List<Player> {
 fn groups_outside(core: [Player], gram: [List<Int>], units: [Unit]) -> List<Group> {
   in_core = Set.of(core)
   rest = units.filter(unit => not in_core.has(unit.leader()))
-  components(gram, rest).flat_map(inner => inner.groups(gram))
+  components(gram, rest).flat_map(inner => inner.groups(inner.core(), gram))
 }
 
 // The data can compare two units exactly if every equation gives them the same weight per player.

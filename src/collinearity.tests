@@ -14,6 +14,8 @@ fn described(matchups: [Text]) -> List<Text> {
   groups = findings.groups.map(group => match group {
     :together(unit) => "together {names(season, unit.side)}/{names(season, unit.opponents)}"
     :linked(linked) => "linked {names(season, linked.players)}"
+    :tied(tied) =>
+      "{names(season, tied.players)} tied to {names(season, findings.pools[tied.pool])}"
   })
 
   groups + findings.pools.map(pool => "pool {names(season, pool)}")
@@ -80,6 +82,49 @@ test "a pool with too few lineups to have a core is one group" {
     == ["together b/c", "linked abcde", "pool abcde"]
 }
 
+// Returns one-a-side matchups that compare all these players with each other.
+fn league(ids: Str) -> List<Text> {
+  (first, others) = (ids[..1], ids[1..].char_list())
+  others.map(id => "{first},{id}") + others.map(id => "{id},{first}")
+}
+
+test "a large group's comparable players are a pool only if they're more than half" {
+  expect described(league("abcdefg") + ["n o p q r s,a"])
+    == ["together nopqrs/", "nopqrs tied to abcdefg", "pool abcdefg"]
+  expect described(league("abcdefg") + ["n o p q,a", "r s t,a"])
+    == ["together nopq/", "together rst/", "linked abcdefgnopqrst"]
+}
+
+test "a large group whose players can all be compared stays a group" {
+  expect described(["x", "y", "x y"].map(defense => "a b c d e f g h i j k l m,{defense}"))
+    == ["together abcdefghijklm/", "linked abcdefghijklm"]
+}
+
+test "a large group inside a pool or a wider group stays whole" {
+  matchups =
+    league("ABCDEFGHIJKLMNO") + "bcdefghijklm".char_list().map(partner => "a {partner},A B")
+  expect described(matchups) == ["linked abcdefghijklm", "pool ABCDEFGHIJKLMNOabcdefghijklm"]
+  expect described(matchups + ["n,A B"])
+    == ["abcdefghijklmn tied to ABCDEFGHIJKLMNO", "linked abcdefghijklm", "pool ABCDEFGHIJKLMNO"]
+}
+
+test "pools that have a group tied to them come last, in the order of their groups" {
+  matchups = league("BCDEFGHIJKLM") + league("abcdefghijkl") + ["n,B C", "A,a b"] + mixed
+  expect described(matchups) == [
+    "A tied to abcdefghijkl",
+    "n tied to BCDEFGHIJKLM",
+    "pool vwxyz",
+    "pool abcdefghijkl",
+    "pool BCDEFGHIJKLM",
+  ]
+}
+
+test "a group that cancels out is a pool of its own, once the others' level is fixed" {
+  matchups = league("abcdefghijkl") + ["n a,o", "o a,p"]
+  expect described(matchups) == ["nop tied to abcdefghijkl", "linked nop", "pool abcdefghijkl"]
+  expect described(matchups + ["a b,c"]) == ["pool nop"]
+}
+
 // The model below works on X itself, and knows nothing but how to find a rank.
 fn column(season: Season, player: Player) -> List<Int> {
   possessions = season.games.flat_map(game => game.possessions)
@@ -135,10 +180,15 @@ test "two players share a unit exactly if their columns are equal or opposite" (
   }
 }
 
-test "each group is collinear by itself, and its equations are true" (seed: Int) {
+fn with_its_pool(group: Group, findings: Findings) -> List<Player> {
+  if group is :tied(tied) { tied.players + findings.pools[tied.pool] } else { group.players() }
+}
+
+test "each group is collinear, with any pool it's tied to, and its equations are true" (seed: Int) {
   season = season_of(each(League.all).rows(seed))
-  for group in findings_of(season).groups {
-    players = group.players()
+  findings = findings_of(season)
+  for group in findings.groups {
+    players = with_its_pool(group, findings)
     for player in players {
       expect rank_of(season, players.filter(other => other != player)) == rank_of(season, players)
     }
@@ -162,7 +212,7 @@ fn ids_of(season: Season, players: [Player]) -> List<Text> {
 }
 
 // The possession's sides have any sizes. Its players are up to two newcomers, and others from a
-// pool in which most are in no group.
+// pool in which most are in no group. A group that's tied to the pool counts as part of it.
 test "a possession that no group plays in leaves every group named" (seed: Int) {
   var rng = random.new(seed)
   rows = each(League.all).rows(seed)
@@ -171,20 +221,29 @@ test "a possession that no group plays in leaves every group named" (seed: Int) 
   newcomers = List.filled_by(each(0..=2), number => "new{number}")
   for pool in findings.pools {
     others = pool.filter(player => not findings.groups.any(group => group.players().has(player)))
-    if others.size < 2 or 2 * others.size <= pool.size + newcomers.size { continue }
+    own_group = findings.groups.first_where(
+      group => group is :tied(tied) and findings.pools[tied.pool] == pool
+    )
+    whole = if own_group is some(group) { with_its_pool(group, findings) } else { pool }
+    if others.size < 2 or 2 * others.size <= whole.size + newcomers.size { continue }
 
     var playing = newcomers + ids_of(before, rng.sample(others, 2 + rng.below(others.size - 1)))
     rng.shuffle(edit playing)
     defense = playing.split_off(1 + rng.below(playing.size - 1))
     after = season_of(rows + ["g0,{playing.join(" ")},{defense.join(" ")},0"])
-    named = findings_of(after).groups.map(group => ids_of(after, group.players()))
+    later = findings_of(after)
+    named = later.groups.map(group => ids_of(after, group.players()))
+    pooled = later.pools.map(players => ids_of(after, players))
     for group in findings.groups {
-      // Sitting out a possession does break an equation that has a constant.
-      if group is :linked(linked) and linked.equations.any(each => not each.constant.is_zero()) {
-        continue
-      }
+      if group == own_group { continue }
 
-      expect named.has(ids_of(before, group.players()))
+      // Sitting out a possession does break an equation that has a constant.
+      columns = with_its_pool(group, findings).map(player => column(before, player))
+      has_constant = rank(columns.map(values => values + [0])) > rank(columns)
+      if has_constant and group is not :together(_) { continue }
+
+      ids = ids_of(before, group.players())
+      expect named.has(ids) or (group is :linked(_) and pooled.has(ids))
     }
   }
 }
@@ -201,5 +260,16 @@ test "the drawn five-a-side seasons have every kind of finding" {
   expect groups.any(group => group is :together(unit) and unit.opponents.is_empty())
   expect groups.any(group => group is :together(unit) and not unit.opponents.is_empty())
   expect groups.any(group => group is :linked(linked) and linked.players.size == 3)
+  expect groups.any(group => group is :linked(linked) and linked.players.size > 12)
+}
+
+test "the drawn seasons with newcomers have large groups, tied and whole" {
+  found = List.filled_by(100, seed => findings_of(season_of(League.newcomers.rows(seed))))
+  for tied_count in 0..=2 {
+    expect found.any(findings => findings.groups.count(group => group is :tied(_)) == tied_count)
+  }
+
+  groups = found.flat_map(findings => findings.groups)
+  expect groups.any(group => group is :linked(linked) and linked.players.size == 12)
   expect groups.any(group => group is :linked(linked) and linked.players.size > 12)
 }

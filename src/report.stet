@@ -1,13 +1,10 @@
 // Lays out the results as text.
 import unicode
-import ./collinearity { Equation, Findings, Group }
+import ./collinearity { Equation, Findings, Group, max_players_for_equations }
 import ./folds { Folds }
 import ./ridge { Model }
 import ./seasons { Player, Season }
 import ./validation { Estimate }
-
-// A larger group's equations would be unreadable, so they're only counted.
-const max_players_for_equations = 12
 
 pub fn summary(season: Season) -> Text {
   possessions = season.possession_count()
@@ -64,6 +61,7 @@ fn explanation(season: Season, group: Group) -> List<Text> {
     ]
     :linked(linked) =>
       linked.equations.map(equation => "in every possession, {equation_text(season, equation)}")
+    :tied(tied) => ["tied to the level of pool {tied.pool + 1}"]
   }
 }
 

@@ -120,6 +120,15 @@ for penalty, text in [("600", report), (smallest, report_on(rows, smallest))]:
         assert Decimal(effect) == round(100 * weights[at], 2), (penalty, player, effect, weights[at])
         assert int(count) == gram[at][at], (player, count)
 
+# A newcomer's one short-handed possession marks nobody else who wasn't marked before.
+extra = f"g0,{' '.join(rosters[2][:3])} new,{' '.join(rosters[3][:5])},2\n"
+sections = [part.splitlines()[2:] for part in report_on(rows + [extra]).split("\n\n")]
+trio = " ".join(rosters[1][:3])
+assert sections[2][2:5] == [f"group 2: new {trio}", "  tied to the level of pool 1", f"group 3: {trio}"]
+assert sections[3] == [f"pool 1: everyone except new {trio}"], sections[3]
+marked = sorted(line.split()[0] for line in sections[4] if len(line.split()) > 3)
+assert marked == ["new"] + rosters[0][:2] + rosters[1][:3], marked
+
 # Too many players are refused at once: when hyphens make each lineup a player, or all are in one row.
 joined = [row.replace(" ", "-") for row in rows]
 crowded = [f"g1,{' '.join(map(str, range(1_000_000)))},a,2\n", "g2,a,b,0\n"]
