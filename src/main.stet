@@ -67,12 +67,18 @@ fn analyze(text: Str, options: Options) -> Text uses nothing {
 }
 
 fn run(options: Options) {
+  // Only a finished report is printed, so a file that's refused gets no part of one.
+  claim before io.write_stdout(printed) { last analyze returned whole and printed == whole }
+
   input = io.reader_or_stdin(options.file.path())
   text = input.read_all().into_text() else fail NotUtf8 {}
   io.write_stdout(analyze(text, options))
 }
 
 fn main() -> u8 {
+  // A run that doesn't finish gives a reason.
+  claim run returned _ or io.report called or cli.report called
+
   options = cli.read<Options>("impact", reject_repeats: true) catch e { return cli.report(e) }
   run(options) catch failure {
     message: Text = match failure {

@@ -73,7 +73,8 @@ pub fn Problem.message(self) -> Text {
 // A fit's memory grows with the square of the number of players.
 pub const max_players = 10_000
 
-pub data TooManyPlayers { found: Size }
+pub type TooManyPlayers { pub readonly found: Size }
+  claim @found > 10_000
 
 const columns: List<Text> = ["game", "offense", "defense", "margin"]
 
@@ -248,6 +249,7 @@ spec fn margins(possessions: [Possession]) -> List<Int> { possessions.map(each =
 
 // The possessions come in with players numbered by their position in `ids`.
 fn sorted_season(ids: [Text], take by_game: Map<Text, List<Possession>>) -> Season {
+  proved require ids.size <= max_players
   claim every id, _ in old by_game {
     any game in result.games { game.id == id }
   }
