@@ -171,7 +171,7 @@ fn read_games(
     every record in records_left(old rows) { is_complete(record, names_of(old rows)) }
   }
 
-  var games = Map<Text, List<Possession>>()
+  var games = Map<Text, List<Possession>>(), is_on_court = List<Bool>()
   spec var done: List<Record> = []
   while rows.next() {
     invariant rows.separator_byte() == ','
@@ -184,7 +184,7 @@ fn read_games(
     {
       game = cell(rows, "game")
       check_visible(game)
-      games.get_or_insert(game, []).push(parse_possession(rows, edit numbers))
+      games.get_or_insert(game, []).push(parse_possession(rows, edit numbers, edit is_on_court))
     } catch problem {
       fail InvalidLine { line: rows.line, problem }
     }
@@ -205,15 +205,20 @@ fn cell(row: csv.Reader, column: Str) -> Str {
   text
 }
 
-// Numbers each new player in order of first appearance.
-fn parse_possession(row: csv.Reader, edit numbers: Map<Text, Player>) -> Possession {
+// Numbers each new player in order of first appearance. `is_on_court` has a flag for each of them,
+// and all are false between rows.
+fn parse_possession(
+  row: csv.Reader,
+  edit numbers: Map<Text, Player>,
+  edit is_on_court: List<Bool>,
+) -> Possession {
   claim if succeeds {
     result.margin == parsed_int(cell_of(record_of(row), names_of(row), "margin"))
   }
 
-  var on_court = Set<Player>()
-  offense = parse_lineup(cell(row, "offense"), edit numbers, edit on_court)
-  defense = parse_lineup(cell(row, "defense"), edit numbers, edit on_court)
+  offense = parse_lineup(cell(row, "offense"), edit numbers, edit is_on_court)
+  defense = parse_lineup(cell(row, "defense"), edit numbers, edit is_on_court)
+  for player in offense + defense { is_on_court[player] = false }
 
   digits = cell(row, "margin")
   margin = digits.to_int() else fail Problem.invalid_margin(digits)
@@ -223,13 +228,15 @@ fn parse_possession(row: csv.Reader, edit numbers: Map<Text, Player>) -> Possess
 fn parse_lineup(
   ids: Str,
   edit numbers: Map<Text, Player>,
-  edit on_court: Set<Player>,
+  edit is_on_court: List<Bool>,
 ) -> List<Player> {
   ids.words().map(id => {
     check_visible(id)
     if id.find_in(other_separators) is not none { fail Problem.wrong_separator(id) }
     player = numbers.get_or_insert(id, numbers.size)
-    if not on_court.add(player) { fail Problem.repeated_player(id) }
+    is_on_court.grow_to(numbers.size, false)
+    if is_on_court[player] { fail Problem.repeated_player(id) }
+    is_on_court[player] = true
     player
   })
 }
