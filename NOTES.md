@@ -14,6 +14,7 @@ None.
 6. A row that can't be understood stops the run. It's never skipped or guessed at.
 7. Two players who are in no group can be compared, unless a pool has one and not the other.
 8. A file that's refused gets a reason, and no part of a report.
+9. A file with more than 10,000 players is refused before any fit is begun.
 
 ## Other rules
 - The margin is that of one possession, and is a whole number. A player has one effect, for both ends

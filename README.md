@@ -58,7 +58,9 @@ Two players who are in no group can be compared, unless a pool has one and not t
 **Proved,** for every input that's accepted. That valid input is accepted is only tested.
 - *Rows become games.* The rows with one game ID become one game, which has a possession for each of
   them, with its margin, and no others. Every row has a game ID, and a number for its margin. Reading
-  each row's players is only tested, and so is refusing an ID with an invisible character.
+  each row's players is only tested, and so is refusing an ID with a bracket or an invisible character.
+- *At most 10,000 players.* No season that's read has more, and a refusal for too many gives a count
+  above that. Counting the file's players is only tested.
 - *No game is split.* Every game is held out in exactly one fold and fitted in all the others. No
   fold has one game ID on both sides, or an empty side.
 - *A fit reads only its own games.* It's given the penalty and sums, which are exactly the totals of
@@ -69,15 +71,19 @@ Two players who are in no group can be compared, unless a pool has one and not t
   the largest candidate whose score is within a part in 10^12 of the least. Predicting a fold's
   margins and adding up its errors is only tested.
 
+It's also proved that the call that prints the report is made only after the whole analysis has
+succeeded, and that a run that fails calls for an error message. Its words and exit code are only tested.
+
 **Checked on every run.** Collinearity is decided in integers, with no tolerance, and each equation
 is checked against the appearance counts before it's used. Each fit is put back into its equations
 and corrected, until a correction is below 1e-12 of its largest number, or of one point.
 
 **Only tested.** The proofs cover the parts above, and not the command that passes them your file and
 options, or the report.
-- Drawn seasons, both small and five a side with up to 32 players, are run through the command. Each
-  printed count, error, effect, mark, group, pool and equation is checked against a plain model of the
-  rows, which fits in exact fractions. That includes that no collinear player goes unnamed.
+- Drawn seasons are run through the command: small ones, five a side with up to 32 players, and
+  leagues with short-handed newcomers. Each printed count, error, effect, mark, group, pool and equation
+  is checked against a plain model of the rows, which fits in exact fractions. That includes that no
+  collinear player goes unnamed, and which groups' majorities are pools.
 - That's also done at the smallest accepted penalty, where a fit is right to 13 digits of its largest
   number. The next float below that penalty is refused.
 - In one full simulated season, every effect and count is checked against a 36-digit solution.
@@ -88,4 +94,5 @@ options, or the report.
 With five candidates on four cores, a season (246,000 possessions, 540 players) took half a second.
 Ten times the possessions with 3,000 players took 32 s and 1 GB. Memory grows with the square of the
 number of players, and time with its cube. Having fewer distinct lineups than players is slower:
-1,200 players in 800 random matchups took 39 s.
+1,200 players in 800 random matchups took 39 s. At the limit of 10,000 players, one candidate and two
+folds took 9 minutes and 2.5 GB.
