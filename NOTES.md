@@ -1,24 +1,29 @@
 # Notes
 
 ## Open questions
-None.
+- With `--split`, when are the groups inside a wider group named? The ticket says to name groups "as is
+  done today", which looks inside a group if most of it can be compared. Today that goes by the group's
+  own equations, and counts players who are always on court together, whom the ticket compares with
+  none. I kept today's way. The stricter reading would only drop some inner groups, which are all true.
 
 ## Rules that must always hold
 1. A game is never split between fitting and validation, and each game is held out exactly once.
 2. The effects are the ridge regression's answer, on all my games, at the penalty that was chosen.
+   With `--split`, each end is at its own chosen penalty.
 3. The chosen penalty is one of my candidates, and no other predicted the held-out games better.
-   Errors within a part in 10^12 tie.
+   Errors within a part in 10^12 tie. With `--split`, that holds of every ordered pair of them.
 4. Every player whose appearances are exactly collinear with others' is in a named group or pool.
-   Those who are only nearly so aren't named.
+   Those who are only nearly so aren't named. With `--split`, that holds of every effect.
 5. The same data and seed give the same report, in whatever order the rows come.
 6. A row that can't be understood stops the run. It's never skipped or guessed at.
 7. Two players who are in no group can be compared, unless a pool has one and not the other.
+   With `--split`, that holds of two effects at one end.
 8. A file that's refused gets a reason, and no part of a report.
-9. A file with more than 10,000 players is refused before any fit is begun.
+9. A file with more than 10,000 players, or 5,000 with `--split`, is refused before any fit is begun.
 
 ## Other rules
-- The margin is that of one possession, and is a whole number. A player has one effect, for both ends
-  of the court.
+- The margin is that of one possession, and is a whole number. Without `--split`, a player has one
+  effect, for both ends of the court.
 - Columns are found by name, in any order or case, and other columns are ignored.
 - Spaces around a cell are dropped. Otherwise IDs are taken as written, so `7` and `07` differ, as do
   Unicode's two spellings of `é`.
@@ -50,3 +55,24 @@ None.
   but its equations are only counted.
 - A pool of more than half the players is described by who it leaves out, and isn't marked beside
   their effects.
+
+## Other rules with `--split`
+The rules above hold, except as follows.
+- A player has an effect for each end at which they played. One that's only in held-out games is
+  predicted as 0. Effects are ordered with all offense first, and then by ID.
+- The folds are the same as without the flag. Pairs are listed rising by offense and then by defense,
+  and a tie goes to the last. Unless all pairs tie, each end gets its own advice, offense first.
+- The smallest accepted penalty goes by the busiest effect's possessions. If a pair's fit can't be
+  corrected, the refusal names its smaller penalty.
+- Net is added before rounding. Players are ranked by printed net, and then by ID. Those who lack an
+  end have `-` there and for net, and come last, by ID.
+- A player has the marks of both their effects, each once, in order, groups before pools.
+- Two effects can be compared if the data fixes their difference. Those that are always on court
+  together can be compared with none.
+- A pool is six or more effects at one end that can all be compared with each other and with no other
+  at that end, and whose level the data can't fix. Pools are numbered by their first effect.
+- A pool is described by its players. "More than half" counts all the file's players, even those who
+  lack that end, and "another pool" means one at that end.
+- Groups are named among the effects in no pool: those always on court together, and then those tied
+  by equations. A group may span both ends, and never becomes a pool. Its limit of 12 counts effects.
+- Any collinear effects still unnamed form one last group, tied to the pools' levels.
