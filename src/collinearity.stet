@@ -1,38 +1,38 @@
-// Finds the players whose appearances are exactly collinear, from the design's Gram matrix X'X,
+// Finds the effects whose appearances are exactly collinear, from the design's Gram matrix X'X,
 // whose columns have the same linear relations as those of X.
 import big { Integer }
 import graph
 import ./design { column_of }
 import ./relations
-import ./seasons { Player }
+import ./seasons { Effect }
 
-// In every possession, the players' appearances with these weights, plus the constant, make zero.
-pub data Equation { weights: Map<Player, Integer>, constant: Integer }
+// In every possession, the effects' appearances with these weights, plus the constant, make zero.
+pub data Equation { weights: Map<Effect, Integer>, constant: Integer }
 
-// Players who are all on court, or all off it. The two lists are always on opposite sides.
-pub data Unit { side: List<Player>, opponents: List<Player> }
+// Effects that are all on court, or all off it. The two lists are always on opposite sides.
+pub data Unit { side: List<Effect>, opponents: List<Effect> }
 
-// The equations are independent, and use only the first player of each unit.
-pub data Linked { players: List<Player>, equations: List<Equation> }
+// The equations are independent, and use only the first effect of each unit.
+pub data Linked { effects: List<Effect>, equations: List<Equation> }
 
-// Players whose effects can make up for a change in a pool's level. `pool` is a position in
+// Effects that can make up for a change in a pool's level. `pool` is a position in
 // `Findings.pools`.
-pub data Tied { players: List<Player>, pool: Int }
+pub data Tied { effects: List<Effect>, pool: Int }
 
 pub type Group = together(Unit) | linked(Linked) | tied(Tied)
 
 // A larger group's equations would be unreadable.
-pub const max_players_for_equations = 12
+pub const max_effects_for_equations = 12
 
 // The data can't fix the level of a pool's effects. Either its appearances add up to a constant, as
 // the whole league's do with equal sides, or a group is tied to it. The first kind come first.
-pub data Findings { groups: List<Group>, pools: List<List<Player>> }
+pub data Findings { groups: List<Group>, pools: List<List<Effect>> }
 
-pub fn Group.players(self) -> List<Player> {
+pub fn Group.effects(self) -> List<Effect> {
   match self {
-    :together(unit) => players_of([unit])
-    :linked(linked) => linked.players
-    :tied(tied) => tied.players
+    :together(unit) => effects_of([unit])
+    :linked(linked) => linked.effects
+    :tied(tied) => tied.effects
   }
 }
 
@@ -46,18 +46,18 @@ pub fn find(gram: [List<Int>]) -> Findings {
   var groups = units.filter(unit => unit.size() > 1).map(unit => Group.together(unit))
   outermost = components(gram, units)
   var pools = outermost.filter_map(component => {
-    if is_pool(gram, component.units) { some(players_of(component.units)) } else { none }
+    if is_pool(gram, component.units) { some(effects_of(component.units)) } else { none }
   })
 
   for component in outermost {
-    players = players_of(component.units)
+    effects = effects_of(component.units)
     core = component.core()
-    if pools.has(players) and not core.is_empty() {
+    if pools.has(effects) and not core.is_empty() {
       // Naming the pool is enough for its core. A pool that has none is a group as well.
       groups.extend(groups_outside(core, gram, component.units))
-    } else if core_becomes_pool(core, players) {
-      rest = players.filter(player => not core.has(player))
-      groups.push(:tied(Tied { players: rest, pool: pools.size }))
+    } else if core_becomes_pool(core, effects) {
+      rest = effects.filter(effect => not core.has(effect))
+      groups.push(:tied(Tied { effects: rest, pool: pools.size }))
       groups.extend(groups_outside(core, gram, component.units))
       pools.push(core)
     } else {
@@ -70,51 +70,51 @@ pub fn find(gram: [List<Int>]) -> Findings {
 
 // A large group has no equations to show who in it can be compared, so marking most of a league
 // would tell the analyst nothing.
-fn core_becomes_pool(core: [Player], players: [Player]) -> Bool {
-  players.size > max_players_for_equations and core.size < players.size < 2 * core.size
+fn core_becomes_pool(core: [Effect], effects: [Effect]) -> Bool {
+  effects.size > max_effects_for_equations and core.size < effects.size < 2 * core.size
 }
 
-fn Unit.leader(self) -> Player { @side[0] }
+fn Unit.leader(self) -> Effect { @side[0] }
 fn Unit.size(self) -> Int { @side.size + @opponents.size }
 
 // The unit's columns add up to this many times its leader's.
 fn Unit.net_size(self) -> Int { @side.size - @opponents.size }
 
-fn players_of(units: [Unit]) -> List<Player> {
+fn effects_of(units: [Unit]) -> List<Effect> {
   units.flat_map(unit => unit.side + unit.opponents).sorted()
 }
 
-// The component is a group. If it's mostly core, the groups among its other players are named too.
-fn Component.groups(self, core: [Player], gram: [List<Int>]) -> List<Group> {
-  players = players_of(@units)
-  inner = if 2 * core.size > players.size { groups_outside(core, gram, @units) } else { [] }
-  [Group.linked(Linked { players, equations: @equations })] + inner
+// The component is a group. If it's mostly core, the groups among its other effects are named too.
+fn Component.groups(self, core: [Effect], gram: [List<Int>]) -> List<Group> {
+  effects = effects_of(@units)
+  inner = if 2 * core.size > effects.size { groups_outside(core, gram, @units) } else { [] }
+  [Group.linked(Linked { effects, equations: @equations })] + inner
 }
 
-// Puts every player in a unit, which is usually theirs alone. Two columns x and y are equal exactly
+// Puts every effect in a unit, which usually has no other. Two columns x and y are equal exactly
 // if x.x = y.y = x.y, and opposite if x.x = y.y = -x.y.
 fn find_units(gram: [List<Int>]) -> List<Unit> {
   var units = List<Unit>()
-  for player in 0..gram.size - 1 {
-    appearances = overlap(gram, player, player)
+  for effect in 0..gram.size - 1 {
+    appearances = overlap(gram, effect, effect)
     found = units.find_where(unit => {
-      overlap(gram, player, unit.leader()).abs() == appearances
+      overlap(gram, effect, unit.leader()).abs() == appearances
         and overlap(gram, unit.leader(), unit.leader()) == appearances
     })
 
     match found {
-      none => units.push(Unit { side: [player], opponents: [] })
-      some(at) if overlap(gram, player, units[at].leader()) > 0 => units[at].side.push(player)
-      some(at) => units[at].opponents.push(player)
+      none => units.push(Unit { side: [effect], opponents: [] })
+      some(at) if overlap(gram, effect, units[at].leader()) > 0 => units[at].side.push(effect)
+      some(at) => units[at].opponents.push(effect)
     }
   }
 
   units
 }
 
-// Returns the possessions that two players spent as teammates, less those spent as opponents.
-fn overlap(gram: [List<Int>], player: Player, other: Player) -> Int {
-  gram[column_of(player)][column_of(other)]
+// Returns the possessions that two effects spent as teammates, less those spent as opponents.
+fn overlap(gram: [List<Int>], effect: Effect, other: Effect) -> Int {
+  gram[column_of(effect)][column_of(other)]
 }
 
 // Each equation has a unit that no other has, so the components don't depend on which equations
@@ -124,8 +124,8 @@ fn components(gram: [List<Int>], units: [Unit]) -> List<Component> {
   equations = find_equations(gram, units.map(unit => unit.leader()))
   var sets = graph.UnionFind.new()
   for equation in equations {
-    players = equation.weights.keys()
-    for player in players { _ = sets.union(players[0], player) }
+    effects = equation.weights.keys()
+    for effect in effects { _ = sets.union(effects[0], effect) }
   }
 
   var by_root = Map<Int, Component>()
@@ -141,14 +141,14 @@ fn components(gram: [List<Int>], units: [Unit]) -> List<Component> {
   by_root.values()
 }
 
-fn find_equations(gram: [List<Int>], players: [Player]) -> List<Equation> {
+fn find_equations(gram: [List<Int>], effects: [Effect]) -> List<Equation> {
   // The baseline comes first, so it's never the column that a relation solves for.
-  columns = [0] + players.map(player => column_of(player))
+  columns = [0] + effects.map(effect => column_of(effect))
   matrix = columns.map(row => columns.map(column => gram[row][column]))
   relations.find(matrix).map(relation => {
-    var weights = Map<Player, Integer>()
-    for at, player in players {
-      if relation.weights.get(at + 1) is some(weight) { weights[player] = weight }
+    var weights = Map<Effect, Integer>()
+    for at, effect in effects {
+      if relation.weights.get(at + 1) is some(weight) { weights[effect] = weight }
     }
 
     Equation { weights, constant: relation.weight(0) }
@@ -159,17 +159,17 @@ fn is_pool(gram: [List<Int>], units: [Unit]) -> Bool {
   // A lone unit has nobody to be compared with, and units that each cancel out share no level.
   if units.size == 1 or units.all(unit => unit.net_size() == 0) { return false }
 
-  // The sum s of the players' columns is constant over n possessions exactly if n (s.s) = (1.s)^2.
-  players = players_of(units)
-  total = players.sum(player => gram[0][column_of(player)])
-  squares = players.sum(player => players.sum(other => overlap(gram, player, other)))
+  // The sum s of the effects' columns is constant over n possessions exactly if n (s.s) = (1.s)^2.
+  effects = effects_of(units)
+  total = effects.sum(effect => gram[0][column_of(effect)])
+  squares = effects.sum(effect => effects.sum(other => overlap(gram, effect, other)))
   i128(gram[0][0]) * squares == i128(total) * total
 }
 
-// Returns the largest set of players that the data can compare with each other, or nobody if no one
+// Returns the largest set of effects that the data can compare with each other, or none if no one
 // set is the largest.
-fn Component.core(self) -> List<Player> {
-  match comparable_sets(self).sorted_by(players => -players.size) {
+fn Component.core(self) -> List<Effect> {
+  match comparable_sets(self).sorted_by(effects => -effects.size) {
     [] => []
     [first, second, ..] if first.size == second.size => []
     [first, ..] => first
@@ -178,14 +178,14 @@ fn Component.core(self) -> List<Player> {
 
 // The level of a core is tied to every other unit in its component, which would hide the groups
 // among them. So this sets the core aside, and looks again.
-fn groups_outside(core: [Player], gram: [List<Int>], units: [Unit]) -> List<Group> {
+fn groups_outside(core: [Effect], gram: [List<Int>], units: [Unit]) -> List<Group> {
   in_core = Set.of(core)
   rest = units.filter(unit => not in_core.has(unit.leader()))
   components(gram, rest).flat_map(inner => inner.groups(inner.core(), gram))
 }
 
-// The data can compare two units exactly if every equation gives them the same weight per player.
-fn comparable_sets(component: Component) -> List<List<Player>> {
+// The data can compare two units exactly if every equation gives them the same weight per effect.
+fn comparable_sets(component: Component) -> List<List<Effect>> {
   units = component.units.filter(unit => unit.net_size() != 0)
   var common = Integer.from_int(1)
   for size in Set.of(units.map(unit => unit.net_size())) { common = common.mul_int(size) }
@@ -197,5 +197,5 @@ fn comparable_sets(component: Component) -> List<List<Player>> {
     )
   })
 
-  by_weights.values().map(alike => players_of(alike))
+  by_weights.values().map(alike => effects_of(alike))
 }

@@ -1,7 +1,7 @@
 import random
 import ./plain { rank }
 import ./samples { League, season_of }
-import ./seasons { Season }
+import ./seasons { Player, Season }
 
 fn findings_of(season: Season) -> Findings {
   find(design.products(season, season.every_game()).gram)
@@ -13,9 +13,9 @@ fn described(matchups: [Text]) -> List<Text> {
   findings = findings_of(season)
   groups = findings.groups.map(group => match group {
     :together(unit) => "together {names(season, unit.side)}/{names(season, unit.opponents)}"
-    :linked(linked) => "linked {names(season, linked.players)}"
+    :linked(linked) => "linked {names(season, linked.effects)}"
     :tied(tied) =>
-      "{names(season, tied.players)} tied to {names(season, findings.pools[tied.pool])}"
+      "{names(season, tied.effects)} tied to {names(season, findings.pools[tied.pool])}"
   })
 
   groups + findings.pools.map(pool => "pool {names(season, pool)}")
@@ -147,7 +147,7 @@ fn can_compare(season: Season, a: Player, b: Player) -> Bool {
 test "a player is named exactly if the others' appearances determine theirs" (seed: Int) {
   season = season_of(each(League.all).rows(seed))
   findings = findings_of(season)
-  named = findings.groups.map(group => group.players()) + findings.pools
+  named = findings.groups.map(group => group.effects()) + findings.pools
   everyone = season.every_player()
   for player in everyone {
     is_determined =
@@ -159,7 +159,7 @@ test "a player is named exactly if the others' appearances determine theirs" (se
 test "players outside the groups can be compared, unless a pool divides them" (seed: Int) {
   season = season_of(each(League.all).rows(seed))
   findings = findings_of(season)
-  grouped = findings.groups.flat_map(group => group.players())
+  grouped = findings.groups.flat_map(group => group.effects())
   rest = season.every_player().filter(player => not grouped.has(player))
   for at, a in rest {
     for b in rest[..at] {
@@ -171,7 +171,7 @@ test "players outside the groups can be compared, unless a pool divides them" (s
 test "two players share a unit exactly if their columns are equal or opposite" (seed: Int) {
   season = season_of(each(League.all).rows(seed))
   units =
-    findings_of(season).groups.filter(group => group is :together(_)).map(group => group.players())
+    findings_of(season).groups.filter(group => group is :together(_)).map(group => group.effects())
   for a in season.every_player() {
     for b in 0..a {
       alike = [column(season, b), column(season, b).map(value => -value)].has(column(season, a))
@@ -181,7 +181,7 @@ test "two players share a unit exactly if their columns are equal or opposite" (
 }
 
 fn with_its_pool(group: Group, findings: Findings) -> List<Player> {
-  if group is :tied(tied) { tied.players + findings.pools[tied.pool] } else { group.players() }
+  if group is :tied(tied) { tied.effects + findings.pools[tied.pool] } else { group.effects() }
 }
 
 test "each group is collinear, with any pool it's tied to, and its equations are true" (seed: Int) {
@@ -220,7 +220,7 @@ test "a possession that no group plays in leaves every group named" (seed: Int) 
   findings = findings_of(before)
   newcomers = List.filled_by(each(0..=2), number => "new{number}")
   for pool in findings.pools {
-    others = pool.filter(player => not findings.groups.any(group => group.players().has(player)))
+    others = pool.filter(player => not findings.groups.any(group => group.effects().has(player)))
     own_group = findings.groups.first_where(
       group => group is :tied(tied) and findings.pools[tied.pool] == pool
     )
@@ -232,7 +232,7 @@ test "a possession that no group plays in leaves every group named" (seed: Int) 
     defense = playing.split_off(1 + rng.below(playing.size - 1))
     after = season_of(rows + ["g0,{playing.join(" ")},{defense.join(" ")},0"])
     later = findings_of(after)
-    named = later.groups.map(group => ids_of(after, group.players()))
+    named = later.groups.map(group => ids_of(after, group.effects()))
     pooled = later.pools.map(players => ids_of(after, players))
     for group in findings.groups {
       if group == own_group { continue }
@@ -242,7 +242,7 @@ test "a possession that no group plays in leaves every group named" (seed: Int) 
       has_constant = rank(columns.map(values => values + [0])) > rank(columns)
       if has_constant and group is not :together(_) { continue }
 
-      ids = ids_of(before, group.players())
+      ids = ids_of(before, group.effects())
       expect named.has(ids) or (group is :linked(_) and pooled.has(ids))
     }
   }
@@ -259,8 +259,8 @@ test "the drawn five-a-side seasons have every kind of finding" {
   groups = found.flat_map(findings => findings.groups)
   expect groups.any(group => group is :together(unit) and unit.opponents.is_empty())
   expect groups.any(group => group is :together(unit) and not unit.opponents.is_empty())
-  expect groups.any(group => group is :linked(linked) and linked.players.size == 3)
-  expect groups.any(group => group is :linked(linked) and linked.players.size > 12)
+  expect groups.any(group => group is :linked(linked) and linked.effects.size == 3)
+  expect groups.any(group => group is :linked(linked) and linked.effects.size > 12)
 }
 
 test "the drawn seasons with newcomers have large groups, tied and whole" {
@@ -270,6 +270,6 @@ test "the drawn seasons with newcomers have large groups, tied and whole" {
   }
 
   groups = found.flat_map(findings => findings.groups)
-  expect groups.any(group => group is :linked(linked) and linked.players.size == 12)
-  expect groups.any(group => group is :linked(linked) and linked.players.size > 12)
+  expect groups.any(group => group is :linked(linked) and linked.effects.size == 12)
+  expect groups.any(group => group is :linked(linked) and linked.effects.size > 12)
 }

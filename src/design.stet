@@ -1,13 +1,13 @@
 // The regression's design matrix X, which has a row for each possession. Column 0 is the baseline,
-// and is always 1. Each player's column is 1 on offense, -1 on defense and 0 on the bench.
+// and is always 1. Each effect's column is 1 on offense, -1 on defense and 0 on the bench.
 //
-// X is never stored, since the fit and the search for collinear players need only its products.
-import ./seasons { Game, Player, Possession, Season }
+// X is never stored, since the fit and the search for collinear effects need only its products.
+import ./seasons { Effect, Game, Possession, Season }
 
 // `gram` is X'X, and `moments` is X'y for the margins y. Both are exact.
 pub data Products { gram: List<List<Int>>, moments: List<i128> }
 
-pub fn column_of(player: Player) -> Int { player + 1 }
+pub fn column_of(effect: Effect) -> Int { effect + 1 }
 
 // The value of X in a possession's row.
 spec fn entry(possession: Possession, column: Int) -> Int {
@@ -30,8 +30,8 @@ spec fn Products.has_size(self, size: Int) -> Bool {
 }
 
 // Each number is a total over all the possessions of these games, and of no others.
-pub spec fn Products.are_totals_of(self, games: [Game], player_count: Int) -> Bool {
-  size = player_count + 1
+pub spec fn Products.are_totals_of(self, games: [Game], effect_count: Int) -> Bool {
+  size = effect_count + 1
   @has_size(size) and every i in 0..size {
     @moments[i] == games.sum(game => moment_share(game, i))
       and every j in 0..size { @gram[i][j] == games.sum(game => gram_share(game, i, j)) }
@@ -41,9 +41,9 @@ pub spec fn Products.are_totals_of(self, games: [Game], player_count: Int) -> Bo
 // Adds up the possessions of the games at these positions.
 pub fn products(season: Season, games: [Int]) -> Products {
   require every game in games { 0 <= game < season.games.size }
-  claim result.are_totals_of(games.map(game => season.games[game]), season.players.size)
+  claim result.are_totals_of(games.map(game => season.games[game]), season.roles.size)
 
-  size = season.players.size + 1
+  size = season.roles.size + 1
   var total = Products {
     gram: List.filled(size, List.filled(size, 0)),
     moments: List.filled(size, i128(0)),
@@ -51,7 +51,7 @@ pub fn products(season: Season, games: [Int]) -> Products {
 
   spec chosen = games.map(game => season.games[game])
   for at, game in games {
-    invariant total.are_totals_of(chosen[..at], season.players.size)
+    invariant total.are_totals_of(chosen[..at], season.roles.size)
 
     total.add_game(season.games[game])
   }
@@ -127,7 +127,7 @@ fn nonzero_entries(possession: Possession) -> List<(Int, Int)> {
   claim every column: Int { value_at(result, column) == entry(possession, column) }
 
   var entries: List<(Int, Int)> = [(0, 1)]
-  for player in possession.offense { entries.push((column_of(player), 1)) }
-  for player in possession.defense { entries.push((column_of(player), -1)) }
+  for effect in possession.offense { entries.push((column_of(effect), 1)) }
+  for effect in possession.defense { entries.push((column_of(effect), -1)) }
   entries
 }

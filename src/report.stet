@@ -1,9 +1,9 @@
 // Lays out the results as text.
 import unicode
-import ./collinearity { Equation, Findings, Group, max_players_for_equations }
+import ./collinearity { Equation, Findings, Group, max_effects_for_equations }
 import ./folds { Folds }
 import ./ridge { Model }
-import ./seasons { Player, Season }
+import ./seasons { Effect, Player, Season }
 import ./validation { Estimate }
 
 pub fn summary(season: Season) -> Text {
@@ -43,7 +43,7 @@ pub fn groups(season: Season, found: [Group]) -> Text {
 
   text.add("The penalty, and not the data, decides how each group shares its effect.\n")
   for at, group in found {
-    text.add("group {at + 1}: {names(season, group.players())}\n")
+    text.add("group {at + 1}: {effect_names(season, group.effects())}\n")
     for line in explanation(season, group) { text.add("  {line}\n") }
   }
 
@@ -54,9 +54,10 @@ fn explanation(season: Season, group: Group) -> List<Text> {
   match group {
     :together(unit) if unit.opponents.is_empty() => ["always play together"]
     :together(unit) => [
-      "always on court together, {names(season, unit.side)} against {names(season, unit.opponents)}",
+      "always on court together, {effect_names(season, unit.side)}"
+        + " against {effect_names(season, unit.opponents)}",
     ]
-    :linked(linked) if linked.players.size > max_players_for_equations => [
+    :linked(linked) if linked.effects.size > max_effects_for_equations => [
       "their appearances are tied by {linked.equations.size.with_noun("exact equation", "exact equations")}",
     ]
     :linked(linked) =>
@@ -69,10 +70,10 @@ fn explanation(season: Season, group: Group) -> List<Text> {
 // that's a number from looking like a weight.
 fn equation_text(season: Season, equation: Equation) -> Text {
   var left = List<Text>(), right = List<Text>()
-  for player, weight in equation.weights {
+  for effect, weight in equation.weights {
     factor = if weight.magnitude.to_u64() == 1 { "" } else { "{weight.magnitude}" }
     edit side = if weight.negative { left } else { right }
-    side.push("{factor}[{names(season, [player])}]")
+    side.push("{factor}[{season.effect_name(effect)}]")
   }
 
   if not equation.constant.is_zero() {
@@ -113,11 +114,15 @@ fn names(season: Season, players: [Player]) -> Text {
   players.map(player => season.players[player]).join(" ")
 }
 
+fn effect_names(season: Season, members: [Effect]) -> Text {
+  members.map(effect => season.effect_name(effect)).join(" ")
+}
+
 // Returns the groups and pools to mention beside each player's effect.
 fn cautions(season: Season, findings: Findings) -> List<Text> {
   var labels = List.filled(season.players.size, List<Text>())
   for at, group in findings.groups {
-    for player in group.players() { labels[player].push("group {at + 1}") }
+    for player in group.effects() { labels[player].push("group {at + 1}") }
   }
 
   for at, pool in findings.pools {

@@ -8,7 +8,7 @@ import ./seasons { Possession }
 // With no penalty, collinear players would leave the fit without a single answer.
 pub type Penalty = F64 where 0.0 < it <= F64.max_value()
 
-// Both are in points per possession, and `effects` has one for each player.
+// Both are in points per possession, and `effects` has one for each of the season's roles.
 pub data Model { baseline: F64, effects: List<F64> }
 
 pub data PenaltyTooSmall { penalty: Penalty }
@@ -81,7 +81,7 @@ fn residuals(products: Products, penalty: Penalty, solution: [F64]) -> List<F64>
 }
 
 pub fn Model.predict(self, possession: Possession) -> F64 {
-  offense = possession.offense.sum(player => @effects[player])
-  defense = possession.defense.sum(player => @effects[player])
+  offense = possession.offense.sum(effect => @effects[effect])
+  defense = possession.defense.sum(effect => @effects[effect])
   @baseline + offense - defense
 }

@@ -7,8 +7,14 @@ part proofs/seasons
 // A position in `Season.players`.
 pub type Player = Int
 
+// A number that the fit estimates, as a position in `Season.roles`.
+pub type Effect = Int
+
+// What an effect measures.
+pub data Role { player: Player }
+
 // The margin is the offense's points minus the defense's.
-pub data Possession { offense: List<Player>, defense: List<Player>, margin: Int }
+pub data Possession { offense: List<Effect>, defense: List<Effect>, margin: Int }
 
 Possession is Ordered
 
@@ -16,14 +22,19 @@ pub data Game { id: Text, possessions: List<Possession> }
 
 // `parse` sorts the players, games, possessions and lineups, so that the order of the file can't
 // affect a shuffle, or the rounding of a sum.
-pub type Season { pub readonly players: List<Text>, pub readonly games: List<Game> }
+pub type Season {
+  pub readonly players: List<Text>,
+  pub readonly roles: List<Role>,
+  pub readonly games: List<Game>,
+}
   // The games are in order of ID, and no two have the same one.
   claim every later in 0..@games.size {
     every earlier in 0..later { @games[earlier].id < @games[later].id }
   }
 
-  // Every matrix is sized by a season's players, so this bounds them all.
   claim @players.size <= 10_000
+  // Every matrix is sized by a season's effects, so this bounds them all.
+  claim @roles.size <= 10_000
 
 pub fn Season.every_game(self) -> List<Int> {
   claim result == range_list(0, @games.size)
@@ -33,14 +44,16 @@ pub fn Season.every_game(self) -> List<Int> {
 
 pub fn Season.every_player(self) -> List<Player> { List.filled_by(@players.size, player => player) }
 
+pub fn Season.effect_name(self, effect: Effect) -> Text { @players[@roles[effect].player] }
+
 pub fn Season.possession_count(self) -> Int { @games.sum(game => game.possessions.size) }
 
-// Returns the number of possessions that each player was on court for.
+// Returns the number of possessions that each effect was on court for.
 pub fn Season.appearances(self) -> List<Int> {
-  var counts = List.filled(@players.size, 0)
+  var counts = List.filled(@roles.size, 0)
   for game in @games {
     for possession in game.possessions {
-      for player in possession.offense + possession.defense { counts[player] += 1 }
+      for effect in possession.offense + possession.defense { counts[effect] += 1 }
     }
   }
 
@@ -254,7 +267,8 @@ fn check_visible(id: Str) {
 
 spec fn margins(possessions: [Possession]) -> List<Int> { possessions.map(each => each.margin) }
 
-// The possessions come in with players numbered by their position in `ids`.
+// The possessions come in with players numbered by their position in `ids`. Each player gets one
+// effect, which has the same number as they do.
 fn sorted_season(ids: [Text], take by_game: Map<Text, List<Possession>>) -> Season {
   proved require ids.size <= max_players
   claim every id, _ in old by_game {
@@ -280,7 +294,7 @@ fn sorted_season(ids: [Text], take by_game: Map<Text, List<Possession>>) -> Seas
     games.push(Game { id, possessions: sorted_possessions(possessions, renumbered) })
   }
 
-  Season { players, games }
+  Season { players, roles: List.filled_by(players.size, player => Role { player }), games }
 }
 
 fn sorted_keys(by_game: Map<Text, List<Possession>>) -> List<Text> {

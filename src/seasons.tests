@@ -7,6 +7,7 @@ const header = "game,offense,defense,margin\n"
 test "rows are gathered into games, and everything is sorted" {
   expect parse("{header}g2,d c,b a,3\ng1,c,a,-1\ng2,b a,c d,0\n") == Season {
     players: ["a", "b", "c", "d"],
+    roles: [0, 1, 2, 3].map(player => Role { player }),
     games: [
       Game { id: "g1", possessions: [Possession { offense: [2], defense: [0], margin: -1 }] },
       Game {
