@@ -86,7 +86,7 @@ fn main() -> u8 {
       NotUtf8(_) => "the input isn't UTF-8 text"
       seasons.InvalidLine(e) => "line {e.line}: {e.problem.message()}"
       seasons.TooManyPlayers(e) =>
-        "the input has {e.found} players, but at most {seasons.max_players} can be fitted"
+        "the input has {e.found} players, but at most {e.rating.max_players} can be fitted"
           + " (spaces separate players)"
       TooFewGames(e) =>
         "{e.needed} folds need at least {e.needed} games, but the input has {e.found}"

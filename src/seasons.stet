@@ -10,8 +10,21 @@ pub type Player = Int
 // A number that the fit estimates, as a position in `Season.roles`.
 pub type Effect = Int
 
+// Whether a player has one effect, or one for each end. A fit's memory grows with the square of the
+// number of effects.
+pub table Rating | max_players: Int {
+  single         | 10_000
+  split          | 5000
+}
+
+pub table End | suffix: Str {
+  both        | ""
+  offense     | "(off)"
+  defense     | "(def)"
+}
+
 // What an effect measures.
-pub data Role { player: Player }
+pub data Role { player: Player, end: End }
 
 // The margin is the offense's points minus the defense's.
 pub data Possession { offense: List<Effect>, defense: List<Effect>, margin: Int }
@@ -23,6 +36,7 @@ pub data Game { id: Text, possessions: List<Possession> }
 // `parse` sorts the players, games, possessions and lineups, so that the order of the file can't
 // affect a shuffle, or the rounding of a sum.
 pub type Season {
+  pub readonly rating: Rating,
   pub readonly players: List<Text>,
   pub readonly roles: List<Role>,
   pub readonly games: List<Game>,
@@ -32,7 +46,7 @@ pub type Season {
     every earlier in 0..later { @games[earlier].id < @games[later].id }
   }
 
-  claim @players.size <= 10_000
+  claim @players.size <= if @rating is :split { 5000 } else { 10_000 }
   // Every matrix is sized by a season's effects, so this bounds them all.
   claim @roles.size <= 10_000
 
@@ -44,7 +58,10 @@ pub fn Season.every_game(self) -> List<Int> {
 
 pub fn Season.every_player(self) -> List<Player> { List.filled_by(@players.size, player => player) }
 
-pub fn Season.effect_name(self, effect: Effect) -> Text { @players[@roles[effect].player] }
+pub fn Season.effect_name(self, effect: Effect) -> Text {
+  role = @roles[effect]
+  @players[role.player] + role.end.suffix
+}
 
 pub fn Season.possession_count(self) -> Int { @games.sum(game => game.possessions.size) }
 
@@ -83,11 +100,8 @@ pub fn Problem.message(self) -> Text {
   }
 }
 
-// A fit's memory grows with the square of the number of players.
-pub const max_players = 10_000
-
-pub type TooManyPlayers { pub readonly found: Size }
-  claim @found > 10_000
+pub type TooManyPlayers { pub readonly found: Size, pub readonly rating: Rating }
+  claim @found > if @rating is :split { 5000 } else { 10_000 }
 
 const columns: List<Text> = ["game", "offense", "defense", "margin"]
 
@@ -134,11 +148,14 @@ spec fn has_games_of(season: Season, table: [Record]) -> Bool {
     }
 }
 
-pub fn parse(text: Str) -> Season {
+pub fn parse(text: Str, rating: Rating = :single) -> Season {
   // The rows with one game ID become one game, and none is lost. Their lineups are only tested.
   claim if succeeds {
     has_games_of(result, csv.table_of(csv.without_bom(text, true), ','))
   }
+
+  claim if succeeds { result.rating == rating }
+  claim if fails TooManyPlayers(e) { e.rating == rating }
 
   var numbers = Map<Text, Player>()
   games = {
@@ -149,9 +166,13 @@ pub fn parse(text: Str) -> Season {
   }
 
   // This waits for the last row, so that it can give the whole file's count.
-  if numbers.size > max_players { fail TooManyPlayers { found: numbers.size } }
+  if numbers.size > rating.max_players { fail TooManyPlayers { found: numbers.size, rating } }
 
-  sorted_season(numbers.keys(), games)
+  season = sorted_season(numbers.keys(), games)
+  match rating {
+    :single => season
+    :split => split_by_end(season)
+  }
 }
 
 fn read_header(text: Str) -> csv.Reader {
@@ -270,7 +291,7 @@ spec fn margins(possessions: [Possession]) -> List<Int> { possessions.map(each =
 // The possessions come in with players numbered by their position in `ids`. Each player gets one
 // effect, which has the same number as they do.
 fn sorted_season(ids: [Text], take by_game: Map<Text, List<Possession>>) -> Season {
-  proved require ids.size <= max_players
+  proved require ids.size <= Rating.single.max_players
   claim every id, _ in old by_game {
     any game in result.games { game.id == id }
   }
@@ -294,7 +315,8 @@ fn sorted_season(ids: [Text], take by_game: Map<Text, List<Possession>>) -> Seas
     games.push(Game { id, possessions: sorted_possessions(possessions, renumbered) })
   }
 
-  Season { players, roles: List.filled_by(players.size, player => Role { player }), games }
+  roles = List.filled_by(players.size, player => Role { player, end: :both })
+  Season { rating: :single, players, roles, games }
 }
 
 fn sorted_keys(by_game: Map<Text, List<Possession>>) -> List<Text> {
@@ -319,4 +341,43 @@ fn sorted_possessions(
 
   possessions.sort()
   possessions
+}
+
+// Gives each player an effect for each end at which they played, in place of their single one. All
+// the offense effects come first, and each end's are in the order of the players.
+fn split_by_end(season: Season) -> Season {
+  proved require season.rating is :single and season.players.size <= Rating.split.max_players
+
+  offense = season.players_at(possession => possession.offense)
+  defense = season.players_at(possession => possession.defense)
+  roles = offense.map(player => Role { player, end: :offense })
+    + defense.map(player => Role { player, end: :defense })
+
+  var effects = Map<Role, Effect>()
+  for effect, role in roles { effects[role] = effect }
+  games = season.games.map(game => Game {
+    id: game.id,
+    possessions: game.possessions.map(possession => Possession {
+      offense: effects_of(possession.offense, :offense, effects),
+      defense: effects_of(possession.defense, :defense, effects),
+      margin: possession.margin,
+    }),
+  })
+
+  Season { rating: :split, players: season.players, roles, games }
+}
+
+fn Season.players_at(self, lineup: fn(Possession) -> List<Player>) -> List<Player> {
+  var has_played = List.filled(@players.size, false)
+  for game in @games {
+    for possession in game.possessions {
+      for player in lineup(possession) { has_played[player] = true }
+    }
+  }
+
+  @every_player().filter(player => has_played[player])
+}
+
+fn effects_of(lineup: [Player], end: End, effects: Map<Role, Effect>) -> List<Effect> {
+  lineup.map(player => effects.get(Role { player, end }) else panic("they played at that end"))
 }

@@ -6,8 +6,9 @@ const header = "game,offense,defense,margin\n"
 
 test "rows are gathered into games, and everything is sorted" {
   expect parse("{header}g2,d c,b a,3\ng1,c,a,-1\ng2,b a,c d,0\n") == Season {
+    rating: :single,
     players: ["a", "b", "c", "d"],
-    roles: [0, 1, 2, 3].map(player => Role { player }),
+    roles: [0, 1, 2, 3].map(player => Role { player, end: :both }),
     games: [
       Game { id: "g1", possessions: [Possession { offense: [2], defense: [0], margin: -1 }] },
       Game {
@@ -19,6 +20,16 @@ test "rows are gathered into games, and everything is sorted" {
       },
     ],
   }
+}
+
+test "a split season has an effect for each end that was played, with all offense first" {
+  season = parse("{header}g1,c a!,a,3\ng2,a,b c,-1\n", :split)
+  expect List.filled_by(season.roles.size, effect => season.effect_name(effect))
+    == ["a(off)", "a!(off)", "c(off)", "a(def)", "b(def)", "c(def)"]
+  expect season.games == [
+    Game { id: "g1", possessions: [Possession { offense: [1, 2], defense: [3], margin: 3 }] },
+    Game { id: "g2", possessions: [Possession { offense: [0], defense: [4, 5], margin: -1 }] },
+  ]
 }
 
 test "a spreadsheet's export reads like a plain file" {
