@@ -14,8 +14,8 @@ pub fn summary(season: Season) -> Text {
 pub fn penalties(estimate: Estimate, dealt: Folds, seed: Int) -> Text {
   var rows: List<List<Text>> = [["penalty", "mean squared error"]]
   for score in estimate.scores {
-    var row: List<Text> = ["{score.penalty}", score.error.to_fixed(6)]
-    if score.penalty == estimate.penalty { row.push("chosen") }
+    var row: List<Text> = ["{score.pair.at(:both)}", score.error.to_fixed(6)]
+    if score.pair == estimate.pair { row.push("chosen") }
     rows.push(row)
   }
 
@@ -28,9 +28,9 @@ fn advice(estimate: Estimate) -> Text {
   scores = estimate.scores
   if scores.all(score => score.is_best(scores)) {
     ""
-  } else if estimate.penalty == scores[0].penalty {
+  } else if estimate.pair == scores[0].pair {
     "The smallest candidate won, so a smaller one may do better.\n"
-  } else if estimate.penalty == scores[scores.size - 1].penalty {
+  } else if estimate.pair == scores[scores.size - 1].pair {
     "The largest candidate won, so a larger one may do better.\n"
   } else {
     ""

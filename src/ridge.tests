@@ -2,7 +2,7 @@ import ./plain
 import ./samples { League, is_close, season_of }
 
 fn fit_all(season: seasons.Season, penalty: Penalty) -> Model {
-  fit(design.products(season, season.every_game()), penalty)
+  fit(design.products(season, season.every_game()), List.filled(season.roles.size, penalty))
 }
 
 // By symmetry the effects are e and -e, and 2 (2 - 2e)^2 + 4 (2 e^2) is least at e = 1/2.
@@ -10,6 +10,13 @@ test "a fit that was worked out by hand" {
   model = fit_all(season_of(["g,a,b,3", "g,b,a,-1"]), 4.0)
   expect is_close(model.baseline, 1.0)
   expect is_close(model.effects[0], 0.5) and is_close(model.effects[1], -0.5)
+}
+
+// Only a - b matters to the errors, and its cheapest split has a = -3b. That costs 3 (a - b)^2, and
+// 2 (2 - (a - b))^2 + 3 (a - b)^2 is least at a - b = 0.8.
+test "each effect has its own penalty" {
+  model = fit(design.products(season_of(["g,a,b,3", "g,b,a,-1"]), [0]), [4.0, 12.0])
+  expect is_close(model.effects[0], 0.6) and is_close(model.effects[1], -0.2)
 }
 
 // The objective is strictly convex, so it's least exactly where every slope is zero.
@@ -35,7 +42,7 @@ test "no change to the baseline or to an effect would improve the fit" (seed: In
 
 test "a player who isn't in the fitted games has no effect" {
   season = season_of(["g1,a,b,3", "g1,b,a,0", "g2,c,a,3"])
-  expect fit(design.products(season, [0]), 1.0).effects[2] == 0.0
+  expect fit(design.products(season, [0]), [1.0, 1.0, 1.0]).effects[2] == 0.0
 }
 
 test "the largest penalty leaves only the mean margin" {

@@ -1,10 +1,12 @@
 // Seasons for the other tests to use.
 import random
-import ./seasons { Season }
+import ./seasons { Rating, Season }
 
 pub fn csv_of(rows: [Text]) -> Text { "game,offense,defense,margin\n{rows.join("\n")}\n" }
 
-pub fn season_of(rows: [Text]) -> Season { seasons.parse(csv_of(rows)) }
+pub fn season_of(rows: [Text], rating: Rating = :single) -> Season {
+  seasons.parse(csv_of(rows), rating)
+}
 
 pub type League = small | five_a_side | newcomers
 

@@ -1,16 +1,31 @@
-// Chooses a penalty by how well it predicts games that were held out of the fit.
+// Chooses the penalties by how well they predict games that were held out of the fit.
 import parallel
 import ./design
 import ./folds { Folds, Split }
 import ./ridge { Model, Penalty }
-import ./seasons { Game, Season }
+import ./seasons { End, Game, Rating, Season }
+
+// A penalty for each end. With single effects, the two are the same.
+pub data Pair { offense: Penalty, defense: Penalty }
+
+// By offense, and then by defense.
+Pair is Ordered
+
+pub fn Pair.at(self, end: End) -> Penalty {
+  match end {
+    :both | :offense => @offense
+    :defense => @defense
+  }
+}
+
+fn Pair.by_effect(self, season: Season) -> List<Penalty> { season.roles.map(role => @at(role.end)) }
 
 // `by_fold` has each fold's total squared error. `error` is the mean over every possession, each
 // predicted while its game was held out.
-pub data Score { penalty: Penalty, by_fold: List<F64>, error: F64 }
+pub data Score { pair: Pair, by_fold: List<F64>, error: F64 }
 
-// The scores are in order of penalty. The model is fitted to every game, at the chosen penalty.
-pub data Estimate { scores: List<Score>, penalty: Penalty, model: Model }
+// The scores are in order of pair. The model is fitted to every game, at the chosen pair.
+pub data Estimate { scores: List<Score>, pair: Pair, model: Model }
 
 // No other error is lower by more than a part in 10^12.
 spec fn is_unbeaten(score: Score, scores: [Score]) -> Bool {
@@ -18,47 +33,56 @@ spec fn is_unbeaten(score: Score, scores: [Score]) -> Bool {
 }
 
 spec fn wins(chosen: Score, scores: [Score]) -> Bool {
-  is_unbeaten(chosen, scores) and every score in scores {
-    score.penalty <= chosen.penalty or not is_unbeaten(score, scores)
-  }
+  is_unbeaten(chosen, scores)
+    and every score in scores { score.pair <= chosen.pair or not is_unbeaten(score, scores) }
 }
 
-// The score comes from every fold, at its own penalty.
+// Each penalty is a candidate, and they can differ only if the ends are split.
+spec fn is_offered(pair: Pair, candidates: [Penalty], rating: Rating) -> Bool {
+  candidates.has(pair.offense)
+    and candidates.has(pair.defense)
+    and (rating is :split or pair.offense == pair.defense)
+}
+
+// The score comes from every fold, at its own penalties.
 spec fn is_held_out_score(score: Score, season: Season, dealt: Folds) -> Bool {
   possessions = season.games.sum(game => game.possessions.size)
   score.by_fold.size == dealt.count
     and identical(score.error, score.by_fold.sum() / F64(possessions))
     and every fold in 0..dealt.count {
-      is_held_out_error(score.by_fold[fold], season, dealt.split(fold), score.penalty)
+      is_held_out_error(score.by_fold[fold], season, dealt.split(fold), score.pair)
     }
 }
 
-spec fn is_held_out_error(error: F64, season: Season, split: Split, penalty: Penalty) -> Bool {
+spec fn is_held_out_error(error: F64, season: Season, split: Split, pair: Pair) -> Bool {
   opaque
-  plain_error(season, split, penalty) returns expected and identical(error, expected)
+  plain_error(season, split, pair) returns expected and identical(error, expected)
 }
 
 // Only claims use this. It fits the fitting games alone, and then predicts the held-out ones.
-fn plain_error(season: Season, split: Split, penalty: Penalty) -> F64 {
-  total_error(ridge.fit(design.products(season, split.fitting), penalty), season, split.held_out)
+fn plain_error(season: Season, split: Split, pair: Pair) -> F64 {
+  model = ridge.fit(design.products(season, split.fitting), pair.by_effect(season))
+  total_error(model, season, split.held_out)
 }
 
 pub fn estimate(season: Season, dealt: Folds, candidates: [Penalty]) -> Estimate {
   require candidates.size > 0, dealt.of_game.size == season.games.size
 
-  // Every candidate is scored once, in order, and nothing else is.
+  // Every pair is scored once, in order, and nothing else is.
   claim if succeeds {
-    every penalty in candidates {
-      any score in result.scores { score.penalty == penalty }
+    every pair: Pair {
+      if is_offered(pair, candidates, season.rating) {
+        any score in result.scores { score.pair == pair }
+      }
     }
   }
 
   claim if succeeds {
-    every score in result.scores { candidates.has(score.penalty) }
+    every score in result.scores { is_offered(score.pair, candidates, season.rating) }
   }
 
   claim if succeeds {
-    every at in 1..result.scores.size { result.scores[at - 1].penalty < result.scores[at].penalty }
+    every at in 1..result.scores.size { result.scores[at - 1].pair < result.scores[at].pair }
   }
 
   // Each fold's games are predicted by a fit to the other folds.
@@ -66,29 +90,30 @@ pub fn estimate(season: Season, dealt: Folds, candidates: [Penalty]) -> Estimate
     every score in result.scores { is_held_out_score(score, season, dealt) }
   }
 
-  // The chosen penalty is a candidate. None beats it, and every larger one is beaten.
-  claim if succeeds { candidates.has(result.penalty) }
+  // The chosen pair is one of those. None beats it, and every larger one is beaten.
+  claim if succeeds { is_offered(result.pair, candidates, season.rating) }
   claim if succeeds {
-    any chosen in result.scores {
-      chosen.penalty == result.penalty and wins(chosen, result.scores)
-    }
+    any chosen in result.scores { chosen.pair == result.pair and wins(chosen, result.scores) }
   }
 
-  // The model is the fit to every game, at that penalty.
+  // The model is the fit to every game, at those penalties.
   claim if succeeds {
-    identical(result.model, ridge.fit(design.products(season, season.every_game()), result.penalty))
+    identical(
+      result.model,
+      ridge.fit(design.products(season, season.every_game()), result.pair.by_effect(season)),
+    )
   }
 
-  penalties = in_order(candidates)
-  scores = score_each(season, dealt, penalties)
+  pairs = pair_up(in_order(candidates), season.rating)
+  scores = score_each(season, dealt, pairs)
 
   // A fold has fewer possessions than the season, so it may have accepted a penalty that's too
   // small.
   products = design.products(season, season.every_game())
-  ridge.check_penalty(products, penalties[0])
+  ridge.check_penalties(products, pairs[0].by_effect(season))
 
-  penalty = best(scores).penalty
-  Estimate { scores, penalty, model: ridge.fit(products, penalty) }
+  pair = best(scores).pair
+  Estimate { scores, pair, model: ridge.fit(products, pair.by_effect(season)) }
 }
 
 fn in_order(candidates: [Penalty]) -> List<Penalty> {
@@ -101,11 +126,18 @@ fn in_order(candidates: [Penalty]) -> List<Penalty> {
   penalties
 }
 
-fn score_each(season: Season, dealt: Folds, penalties: [Penalty]) -> List<Score> {
+fn pair_up(penalties: [Penalty], rating: Rating) -> List<Pair> {
+  match rating {
+    :single => penalties.map(penalty => Pair { offense: penalty, defense: penalty })
+    :split => penalties.flat_map(offense => penalties.map(defense => Pair { offense, defense }))
+  }
+}
+
+fn score_each(season: Season, dealt: Folds, pairs: [Pair]) -> List<Score> {
   require dealt.of_game.size == season.games.size
-  claim if succeeds { result.size == penalties.size }
+  claim if succeeds { result.size == pairs.size }
   claim if succeeds {
-    every at, penalty in penalties { result[at].penalty == penalty }
+    every at, pair in pairs { result[at].pair == pair }
   }
 
   claim if succeeds {
@@ -114,33 +146,33 @@ fn score_each(season: Season, dealt: Folds, penalties: [Penalty]) -> List<Score>
 
   // The folds run in parallel, but are added up in order, so the rounding is always the same.
   by_fold =
-    parallel.filled_by(dealt.count, fold => held_out_errors(season, dealt.split(fold), penalties))
+    parallel.filled_by(dealt.count, fold => held_out_errors(season, dealt.split(fold), pairs))
   prove every fold, errors in by_fold {
-    errors.size == penalties.size and every at, penalty in penalties {
-      is_held_out_error(errors[at], season, dealt.split(fold), penalty)
+    errors.size == pairs.size and every at, pair in pairs {
+      is_held_out_error(errors[at], season, dealt.split(fold), pair)
     }
   }
 
   var scores = List<Score>()
-  for at, penalty in penalties {
-    invariant scores.size == at and every i in 0..at { scores[i].penalty == penalties[i] }
+  for at, pair in pairs {
+    invariant scores.size == at and every i in 0..at { scores[i].pair == pairs[i] }
     invariant every score in scores { is_held_out_score(score, season, dealt) }
 
     errors = by_fold.map(each => each[at])
     prove every fold in 0..dealt.count { identical(errors[fold], by_fold[fold][at]) }
     prove every fold in 0..dealt.count {
-      is_held_out_error(errors[fold], season, dealt.split(fold), penalty)
+      is_held_out_error(errors[fold], season, dealt.split(fold), pair)
     }
 
     error = errors.sum() / F64(season.possession_count())
-    scores.push(Score { penalty, by_fold: errors, error })
+    scores.push(Score { pair, by_fold: errors, error })
   }
 
   scores
 }
 
-// Returns the total squared error of the held-out games, for each penalty.
-fn held_out_errors(season: Season, split: Split, penalties: [Penalty]) -> List<F64> {
+// Returns the total squared error of the held-out games, for each pair.
+fn held_out_errors(season: Season, split: Split, pairs: [Pair]) -> List<F64> {
   // No game that's predicted has the ID of one that's fitted.
   proved require every game in split.held_out + split.fitting { 0 <= game < season.games.size }
   proved require every held_out in split.held_out {
@@ -148,12 +180,14 @@ fn held_out_errors(season: Season, split: Split, penalties: [Penalty]) -> List<F
   }
 
   claim if succeeds {
-    result.size == penalties.size
-      and every at, penalty in penalties { is_held_out_error(result[at], season, split, penalty) }
+    result.size == pairs.size
+      and every at, pair in pairs { is_held_out_error(result[at], season, split, pair) }
   }
 
   products = design.products(season, split.fitting)
-  penalties.map(penalty => total_error(ridge.fit(products, penalty), season, split.held_out))
+  pairs.map(
+    pair => total_error(ridge.fit(products, pair.by_effect(season)), season, split.held_out)
+  )
 }
 
 fn total_error(model: Model, season: Season, games: [Int]) -> F64 {
@@ -174,11 +208,11 @@ pub fn Score.is_best(self, scores: [Score]) -> Bool {
   scores.all(other => @error <= other.error * tie_ratio)
 }
 
-// A tie goes to the larger penalty, which claims less about the players.
+// A tie goes to the larger pair, which claims less about the players.
 fn best(scores: [Score]) -> Score {
   claim any score in scores { identical(score, result) }
   claim wins(result, scores)
 
   tied = scores.filter(score => score.is_best(scores))
-  tied.max_by(score => score.penalty) else panic("the least error ties with itself")
+  tied.max_by(score => score.pair) else panic("the least error ties with itself")
 }
