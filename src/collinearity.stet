@@ -4,7 +4,7 @@ import big { Integer }
 import graph
 import ./design { column_of }
 import ./relations
-import ./seasons { Effect }
+import ./seasons { Effect, Role, Season }
 
 // In every possession, the effects' appearances with these weights, plus the constant, make zero.
 pub data Equation { weights: Map<Effect, Integer>, constant: Integer }
@@ -19,13 +19,13 @@ pub data Linked { effects: List<Effect>, equations: List<Equation> }
 // `Findings.pools`.
 pub data Tied { effects: List<Effect>, pool: Int }
 
-pub type Group = together(Unit) | linked(Linked) | tied(Tied)
+// Only single effects can be `tied`, and only split ones `tied_to_pools`.
+pub type Group = together(Unit) | linked(Linked) | tied(Tied) | tied_to_pools(List<Effect>)
 
 // A larger group's equations would be unreadable.
 pub const max_effects_for_equations = 12
 
-// The data can't fix the level of a pool's effects. Either its appearances add up to a constant, as
-// the whole league's do with equal sides, or a group is tied to it. The first kind come first.
+// The data can't fix the level of a pool's effects.
 pub data Findings { groups: List<Group>, pools: List<List<Effect>> }
 
 pub fn Group.effects(self) -> List<Effect> {
@@ -33,17 +33,28 @@ pub fn Group.effects(self) -> List<Effect> {
     :together(unit) => effects_of([unit])
     :linked(linked) => linked.effects
     :tied(tied) => tied.effects
+    :tied_to_pools(effects) => effects
   }
 }
 
 // Units that are connected to each other, and to no others, by sharing equations.
 data Component { units: List<Unit> = [], equations: List<Equation> = [] }
 
-pub fn find(gram: [List<Int>]) -> Findings {
+pub fn find(season: Season) -> Findings {
+  gram = design.products(season, season.every_game()).gram
+  match season.rating {
+    :single => find_single(gram)
+    :split => find_split(gram, season.roles)
+  }
+}
+
+// Either a pool's appearances add up to a constant, as the whole league's do with equal sides, or a
+// group is tied to it. The first kind come first.
+fn find_single(gram: [List<Int>]) -> Findings {
   require gram[0][0] > 0  // That's the number of possessions.
 
   units = find_units(gram)
-  var groups = units.filter(unit => unit.size() > 1).map(unit => Group.together(unit))
+  var groups = together_groups(units)
   outermost = components(gram, units)
   var pools = outermost.filter_map(component => {
     if is_pool(gram, component.units) { some(effects_of(component.units)) } else { none }
@@ -66,6 +77,40 @@ pub fn find(gram: [List<Int>]) -> Findings {
   }
 
   Findings { groups, pools }
+}
+
+// The pools are found first, and then the groups among the other effects.
+fn find_split(gram: [List<Int>], roles: [Role]) -> Findings {
+  require gram[0][0] > 0  // That's the number of possessions.
+
+  units = find_units(gram)
+  outermost = components(gram, units)
+  pools = outermost.flat_map(component => component.pools(roles)).sorted()
+  pooled = pools.flat_map(pool => pool)
+  var groups = together_groups(units) + groups_outside(pooled, gram, units)
+
+  named = Set.of(pooled + groups.flat_map(group => group.effects()))
+  collinear = effects_of(outermost.flat_map(component => component.units))
+  unnamed = collinear.filter(effect => not named.has(effect))
+  if not unnamed.is_empty() { groups.push(:tied_to_pools(unnamed)) }
+  Findings { groups, pools }
+}
+
+const min_split_pool_size = 6
+
+// An effect in a component is in an equation, so the data can't fix its level, or compare it with
+// any outside. One that shares a unit can't be compared with any at all.
+fn Component.pools(self, roles: [Role]) -> List<List<Effect>> {
+  alone = Set.of(effects_of(@units.filter(unit => unit.size() == 1)))
+  by_end = comparable_sets(self).flat_map(alike => {
+    alike.filter(effect => alone.has(effect)).group_by(effect => roles[effect].end).values()
+  })
+
+  by_end.filter(effects => effects.size >= min_split_pool_size)
+}
+
+fn together_groups(units: [Unit]) -> List<Group> {
+  units.filter(unit => unit.size() > 1).map(unit => Group.together(unit))
 }
 
 // A large group has no equations to show who in it can be compared, so marking most of a league

@@ -1,28 +1,32 @@
 import random
 import ./plain { rank }
 import ./samples { League, season_of }
-import ./seasons { Player, Season }
-
-fn findings_of(season: Season) -> Findings {
-  find(design.products(season, season.every_game()).gram)
-}
+import ./seasons { Player, Rating, Season }
 
 // Each matchup is an offense and a defense, as in "a b,c d".
-fn described(matchups: [Text]) -> List<Text> {
-  season = season_of(matchups.map(matchup => "g,{matchup},0"))
-  findings = findings_of(season)
+fn described(matchups: [Text], rating: Rating = :single) -> List<Text> {
+  season = season_of(matchups.map(matchup => "g,{matchup},0"), rating)
+  findings = find(season)
   groups = findings.groups.map(group => match group {
     :together(unit) => "together {names(season, unit.side)}/{names(season, unit.opponents)}"
     :linked(linked) => "linked {names(season, linked.effects)}"
     :tied(tied) =>
       "{names(season, tied.effects)} tied to {names(season, findings.pools[tied.pool])}"
+    :tied_to_pools(effects) => "{names(season, effects)} tied to the pools"
   })
 
   groups + findings.pools.map(pool => "pool {names(season, pool)}")
 }
 
-fn names(season: Season, players: [Player]) -> Text {
-  players.map(player => season.players[player]).join("")
+// A defense effect is written in capitals.
+fn names(season: Season, effects: [Effect]) -> Text {
+  effects
+    .map(effect => {
+      role = season.roles[effect]
+      id = season.players[role.player]
+      if role.end is :defense { id.upper_ascii() } else { id }
+    })
+    .join("")
 }
 
 // These five players can all be compared with each other.
@@ -125,6 +129,49 @@ test "a group that cancels out is a pool of its own, once the others' level is f
   expect described(matchups + ["a b,c"]) == ["pool nop"]
 }
 
+// Each of the first players attacks each of the second, one a side.
+fn round_robin(offense: Str, defense: Str) -> List<Text> {
+  offense.char_list().flat_map(a => defense.char_list().filter(b => b != a).map(b => "{a},{b}"))
+}
+
+const six: List<Text> = round_robin("abcdef", "abcdef")
+
+test "six comparable effects at one end are a pool, and five are a group" {
+  expect described(six, :split) == ["pool abcdef", "pool ABCDEF"]
+  expect described(round_robin("abcde", "abcdef"), :split) == ["linked abcde", "pool ABCDEF"]
+}
+
+test "an end whose level is fixed has no pool" {
+  expect described(six + ["a b,c"], :split) == ["pool ABCDEF"]
+}
+
+test "a pool stays at one end, even if the two ends can be compared" {
+  expect described(six + ["a b,c d"], :split) == ["pool abcdef", "pool ABCDEF"]
+  expect described(round_robin("abcd", "abcd") + ["a b,c d"], :split) == ["linked abcdABCD"]
+}
+
+test "pools of effects are numbered by their first effect" {
+  series = round_robin("ahijkl", "bcdefg") + round_robin("bcdefg", "ahijkl")
+  expect described(series, :split) == ["pool ahijkl", "pool bcdefg", "pool AHIJKL", "pool BCDEFG"]
+}
+
+test "effects that are always on court together are in no pool" {
+  expect described(six + ["a b,c d", "x y,a b"], :split)
+    == ["together xy/", "pool abcdef", "pool ABCDEF"]
+}
+
+// An extra player on a full side, like k or l, has an effect that the data fixes.
+test "the last group has just the collinear effects that nothing else names" {
+  matchups = six + ["a,b c m", "a b n,c", "a,b k", "a l,b", "p q,a", "p r,a", "x y,a"]
+  expect described(matchups, :split)
+    == ["together xy/", "linked pqr", "nM tied to the pools", "pool abcdef", "pool ABCDEF"]
+}
+
+test "a group of effects that's mostly comparable has the groups inside it named too" {
+  expect described(round_robin("abcde", "abcdef") + ["p q,a", "p r,a"], :split)
+    == ["linked abcdepqr", "linked pqr", "pool ABCDEF"]
+}
+
 // The model below works on X itself, and knows nothing but how to find a rank.
 fn column(season: Season, player: Player) -> List<Int> {
   possessions = season.games.flat_map(game => game.possessions)
@@ -146,7 +193,7 @@ fn can_compare(season: Season, a: Player, b: Player) -> Bool {
 
 test "a player is named exactly if the others' appearances determine theirs" (seed: Int) {
   season = season_of(each(League.all).rows(seed))
-  findings = findings_of(season)
+  findings = find(season)
   named = findings.groups.map(group => group.effects()) + findings.pools
   everyone = season.every_player()
   for player in everyone {
@@ -158,7 +205,7 @@ test "a player is named exactly if the others' appearances determine theirs" (se
 
 test "players outside the groups can be compared, unless a pool divides them" (seed: Int) {
   season = season_of(each(League.all).rows(seed))
-  findings = findings_of(season)
+  findings = find(season)
   grouped = findings.groups.flat_map(group => group.effects())
   rest = season.every_player().filter(player => not grouped.has(player))
   for at, a in rest {
@@ -170,8 +217,7 @@ test "players outside the groups can be compared, unless a pool divides them" (s
 
 test "two players share a unit exactly if their columns are equal or opposite" (seed: Int) {
   season = season_of(each(League.all).rows(seed))
-  units =
-    findings_of(season).groups.filter(group => group is :together(_)).map(group => group.effects())
+  units = find(season).groups.filter(group => group is :together(_)).map(group => group.effects())
   for a in season.every_player() {
     for b in 0..a {
       alike = [column(season, b), column(season, b).map(value => -value)].has(column(season, a))
@@ -186,7 +232,7 @@ fn with_its_pool(group: Group, findings: Findings) -> List<Player> {
 
 test "each group is collinear, with any pool it's tied to, and its equations are true" (seed: Int) {
   season = season_of(each(League.all).rows(seed))
-  findings = findings_of(season)
+  findings = find(season)
   for group in findings.groups {
     players = with_its_pool(group, findings)
     for player in players {
@@ -217,7 +263,7 @@ test "a possession that no group plays in leaves every group named" (seed: Int) 
   var rng = random.new(seed)
   rows = each(League.all).rows(seed)
   before = season_of(rows)
-  findings = findings_of(before)
+  findings = find(before)
   newcomers = List.filled_by(each(0..=2), number => "new{number}")
   for pool in findings.pools {
     others = pool.filter(player => not findings.groups.any(group => group.effects().has(player)))
@@ -231,7 +277,7 @@ test "a possession that no group plays in leaves every group named" (seed: Int) 
     rng.shuffle(edit playing)
     defense = playing.split_off(1 + rng.below(playing.size - 1))
     after = season_of(rows + ["g0,{playing.join(" ")},{defense.join(" ")},0"])
-    later = findings_of(after)
+    later = find(after)
     named = later.groups.map(group => ids_of(after, group.effects()))
     pooled = later.pools.map(players => ids_of(after, players))
     for group in findings.groups {
@@ -249,7 +295,7 @@ test "a possession that no group plays in leaves every group named" (seed: Int) 
 }
 
 test "the drawn five-a-side seasons have every kind of finding" {
-  found = List.filled_by(100, seed => findings_of(season_of(League.five_a_side.rows(seed))))
+  found = List.filled_by(100, seed => find(season_of(League.five_a_side.rows(seed))))
   for pool_count in 0..=2 {
     expect found.any(findings => findings.pools.size == pool_count)
   }
@@ -264,7 +310,7 @@ test "the drawn five-a-side seasons have every kind of finding" {
 }
 
 test "the drawn seasons with newcomers have large groups, tied and whole" {
-  found = List.filled_by(100, seed => findings_of(season_of(League.newcomers.rows(seed))))
+  found = List.filled_by(100, seed => find(season_of(League.newcomers.rows(seed))))
   for tied_count in 0..=2 {
     expect found.any(findings => findings.groups.count(group => group is :tied(_)) == tied_count)
   }

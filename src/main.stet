@@ -3,7 +3,6 @@ import cli
 import io
 import system
 import ./collinearity
-import ./design
 import ./folds
 import ./report
 import ./ridge { Penalty }
@@ -54,7 +53,7 @@ fn analyze(text: Str, options: Options) -> Text uses nothing {
 
   dealt = folds.deal(game_count, fold_count, options.seed)
   estimate = validation.estimate(season, dealt, options.penalties.penalties)
-  findings = collinearity.find(design.products(season, season.every_game()).gram)
+  findings = collinearity.find(season)
   sections = [
     report.summary(season),
     report.penalties(estimate, dealt, options.seed),

@@ -63,6 +63,7 @@ fn explanation(season: Season, group: Group) -> List<Text> {
     :linked(linked) =>
       linked.equations.map(equation => "in every possession, {equation_text(season, equation)}")
     :tied(tied) => ["tied to the level of pool {tied.pool + 1}"]
+    :tied_to_pools(_) => ["tied to the pools' levels"]
   }
 }
 
