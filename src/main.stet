@@ -19,6 +19,7 @@ data Options {
   // how many groups of games to hold out in turn (default: 5, or one for each game)
   folds: FoldCount?,
   seed: Int = 0,  // the seed for shuffling the games
+  split: Bool,    // rate offense and defense separately
 }
 
 Options is cli.Cli { file as "FILE", penalties as "--penalties LIST" }
@@ -46,7 +47,7 @@ data TooFewGames { found: Size, needed: Int }
 
 // This uses no port, so the report can't depend on a clock or on outside randomness.
 fn analyze(text: Str, options: Options) -> Text uses nothing {
-  season = seasons.parse(text)
+  season = seasons.parse(text, if options.split { :split } else { :single })
   game_count = season.games.size
   fold_count: Int = options.folds else game_count.clamp(2, default_fold_count)
   if game_count < fold_count { fail TooFewGames { found: game_count, needed: fold_count } }
@@ -56,7 +57,7 @@ fn analyze(text: Str, options: Options) -> Text uses nothing {
   findings = collinearity.find(season)
   sections = [
     report.summary(season),
-    report.penalties(estimate, dealt, options.seed),
+    report.penalties(season.rating, estimate, dealt, options.seed),
     report.groups(season, findings.groups),
     report.pools(season, findings.pools),
     report.effects(season, estimate.model, findings),

@@ -503,3 +503,140 @@ test "a wrong option is refused by name" with scenarios {
     expect refused.exit_code == 2 and refused.stderr.contains("must be at least 2")
   })
 }
+
+test "the README's example, split" with scenarios {
+  expected = """
+    6 games, 96 possessions, 14 players
+
+    Validation on whole games (5 folds, seed 7)
+    offense penalty  defense penalty  mean squared error
+                 10               10            1.307404
+                 10               30            1.289067
+                 10              100            1.293997
+                 30               10            1.265935
+                 30               30            1.261417
+                 30              100            1.284726
+                100               10            1.250547  chosen
+                100               30            1.255478
+                100              100            1.296692
+    The largest candidate won for offense, so a larger one may do better.
+    The smallest candidate won for defense, so a smaller one may do better.
+
+    Players the data can't tell apart
+    The penalty, and not the data, decides how each group shares its effect.
+    group 1: p01(off) p02(off)
+      always play together
+    group 2: p01(def) p02(def)
+      always play together
+    group 3: p03(off) p04(off) p05(off)
+      in every possession, [p03(off)] = [p04(off)] + [p05(off)]
+    group 4: p03(def) p04(def) p05(def)
+      in every possession, [p03(def)] = [p04(def)] + [p05(def)]
+
+    Pools whose level the data can't fix
+    Adding the same amount to everyone in a pool fits as well, so compare only within a pool.
+    pool 1: offense of everyone except p01 p02 p03 p04 p05
+    pool 2: defense of everyone except p01 p02 p03 p04 p05
+
+    Effects in points per 100 possessions (baseline 102.51)
+    player     net  offense  defense  off possessions  def possessions
+    p01     +21.11    +2.17   +18.94               38               38  group 1, group 2
+    p02     +21.11    +2.17   +18.94               38               38  group 1, group 2
+    p06     +18.43    +5.31   +13.12               36               36
+    p11     +15.99    +3.67   +12.32               31               31
+    p08     +15.63    +4.97   +10.66               33               33
+    p05     +14.39    +0.91   +13.47               16               16  group 3, group 4
+    p03     +13.44    -0.47   +13.91               35               35  group 3, group 4
+    p12      +0.36    +1.60    -1.24               34               34
+    p09      -0.92    -1.10    +0.18               40               40
+    p04      -0.95    -1.38    +0.43               19               19  group 3, group 4
+    p13      -9.99    -5.38    -4.60               37               37
+    p14     -16.32    -4.67   -11.65               42               42
+    p10     -34.23    -4.68   -29.56               37               37
+    p07     -58.05    -3.12   -54.93               44               44
+
+    """
+  with_tool(() => {
+    expect run_command("- --split --penalties 10,30,100 --seed 7", input: scrimmages.utf8_lossy())
+      == CommandResult { stdout: expected }
+  })
+}
+
+test "a player who lacks an end has no net, and comes last" with scenarios {
+  rows = """
+    g1,d f,a b,2
+    g1,d f,b c,1
+    g1,b e,d f,0
+    g1,a e,c d,3
+    g1,b e,a c,3
+    g1,a c,d e,0
+    g1,c d,e f,3
+    g1,b e,d f,2
+    g2,a c,d e,3
+    g2,a d,b f,0
+    g2,c f,a d,2
+    g2,b f,c e,2
+    g2,a f,c d,2
+    g2,a c,d e,0
+    g2,c e,b f,2
+    g2,c e,a d,2
+    g1,a y,b x,3
+    g2,new,c d,2
+    """
+  expected = """
+    2 games, 18 possessions, 9 players
+
+    Validation on whole games (2 folds, seed 0)
+    offense penalty  defense penalty  mean squared error
+                  3                3            1.370693  chosen
+
+    Players the data can't tell apart
+    The penalty, and not the data, decides how each group shares its effect.
+    group 1: y(off) x(def)
+      always on court together, y(off) against x(def)
+    group 2: new(off)
+      tied to the pools' levels
+
+    Pools whose level the data can't fix
+    Adding the same amount to everyone in a pool fits as well, so compare only within a pool.
+    pool 1: offense of everyone except new x y
+    pool 2: defense of everyone except new x y
+
+    Effects in points per 100 possessions (baseline 198.71)
+    player     net  offense  defense  off possessions  def possessions
+    e       +23.88   +20.16    +3.72                6                5
+    d       +19.28   -15.20   +34.48                4               10
+    f       +13.56    -6.32   +19.87                5                5
+    b        +7.36   -17.37   +24.73                4                5
+    c       -26.23    +4.61   -30.83                7                6
+    a       -40.32   -16.93   -23.39                7                4
+    new          -    +1.24        -                1                0  group 2
+    x            -        -   -28.59                0                1  group 1
+    y            -   +28.59        -                1                0  group 1
+
+    """
+  with_tool(() => {
+    expect run_command("- --split --penalties 3", input: csv_of([rows]))
+      == CommandResult { stdout: expected }
+  })
+}
+
+// As above, a file whose players are accepted stops at having just one game.
+test "with --split, 5,001 players are refused, after a bad row and before too few games"
+    with scenarios {
+  rows = List.filled_by(6000, at => "g1,a-{at},b-{at},2")
+  reason = "players, but at most 5000 can be fitted (spaces separate players)"
+  cases: List<(List<Text>, Text)> = [
+    (rows[..2500] + ["g1,b-1,a-0,2"], "2 folds need at least 2 games, but the input has 1"),
+    (rows[..2500] + ["g1,b-1,new,2"], "the input has 5001 {reason}"),
+    (rows[..2500] + ["g2,b-1,new,2"], "the input has 5001 {reason}"),
+    (rows, "the input has 12000 {reason}"),
+    (rows[..2501] + ["g2,a,a,2"], "line 2503: player a is listed twice"),
+  ]
+
+  with_tool(() => {
+    for (lines, message) in cases {
+      expect run_command("- --split --penalties 1", input: csv_of(lines)) == failed(message)
+    }
+  })
+}

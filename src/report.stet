@@ -3,7 +3,7 @@ import unicode
 import ./collinearity { Equation, Findings, Group, max_effects_for_equations }
 import ./folds { Folds }
 import ./ridge { Model }
-import ./seasons { Effect, Player, Season }
+import ./seasons { Effect, End, Player, Rating, Role, Season }
 import ./validation { Estimate }
 
 pub fn summary(season: Season) -> Text {
@@ -11,27 +11,30 @@ pub fn summary(season: Season) -> Text {
   "{season.games.size} games, {possessions} possessions, {season.players.size} players\n"
 }
 
-pub fn penalties(estimate: Estimate, dealt: Folds, seed: Int) -> Text {
-  var rows: List<List<Text>> = [["penalty", "mean squared error"]]
+pub fn penalties(rating: Rating, estimate: Estimate, dealt: Folds, seed: Int) -> Text {
+  ends = rating.ends()
+  titles: List<Text> = ends.map(end => if end is :both { "penalty" } else { "{end.name} penalty" })
+  var rows: List<List<Text>> = [titles + ["mean squared error"]]
   for score in estimate.scores {
-    var row: List<Text> = ["{score.pair.at(:both)}", score.error.to_fixed(6)]
+    var row: List<Text> = ends.map(end => "{score.pair.at(end)}") + [score.error.to_fixed(6)]
     if score.pair == estimate.pair { row.push("chosen") }
     rows.push(row)
   }
 
   "Validation on whole games ({dealt.count} folds, seed {seed})\n"
-    + unicode.format_table(rows, [:right, :right])
-    + advice(estimate)
+    + unicode.format_table(rows, List.filled(ends.size + 1, unicode.Align.right))
+    + ends.map(end => advice(estimate, end)).join("")
 }
 
-fn advice(estimate: Estimate) -> Text {
+fn advice(estimate: Estimate, end: End) -> Text {
   scores = estimate.scores
+  won: Text = if end is :both { "won" } else { "won for {end.name}" }
   if scores.all(score => score.is_best(scores)) {
     ""
-  } else if estimate.pair == scores[0].pair {
-    "The smallest candidate won, so a smaller one may do better.\n"
-  } else if estimate.pair == scores[scores.size - 1].pair {
-    "The largest candidate won, so a larger one may do better.\n"
+  } else if estimate.pair.at(end) == scores[0].pair.at(end) {
+    "The smallest candidate {won}, so a smaller one may do better.\n"
+  } else if estimate.pair.at(end) == scores[scores.size - 1].pair.at(end) {
+    "The largest candidate {won}, so a larger one may do better.\n"
   } else {
     ""
   }
@@ -85,16 +88,28 @@ fn equation_text(season: Season, equation: Equation) -> Text {
   [left, right].map(terms => if terms.is_empty() { "0" } else { terms.join(" + ") }).join(" = ")
 }
 
-pub fn pools(season: Season, found: [List<Player>]) -> Text {
+pub fn pools(season: Season, found: [List<Effect>]) -> Text {
   if found.is_empty() { return "" }
 
   var text = "Pools whose level the data can't fix\n"
     + "Adding the same amount to everyone in a pool fits as well, so compare only within a pool.\n"
   for at, pool in found {
-    text.add("pool {at + 1}: {pool_members(season, pool, found)}\n")
+    text.add("pool {at + 1}: {pool_description(season, pool, found)}\n")
   }
 
   text
+}
+
+fn pool_description(season: Season, pool: [Effect], all_pools: [List<Effect>]) -> Text {
+  end = season.roles[pool[0]].end
+  at_end = all_pools.filter(other => season.roles[other[0]].end == end)
+  members =
+    pool_members(season, players_of(season, pool), at_end.map(other => players_of(season, other)))
+  if end is :both { members } else { "{end.name} of {members}" }
+}
+
+fn players_of(season: Season, members: [Effect]) -> List<Player> {
+  members.map(effect => season.roles[effect].player)
 }
 
 fn pool_members(season: Season, pool: [Player], all_pools: [List<Player>]) -> Text {
@@ -123,36 +138,75 @@ fn effect_names(season: Season, members: [Effect]) -> Text {
 fn cautions(season: Season, findings: Findings) -> List<Text> {
   var labels = List.filled(season.players.size, List<Text>())
   for at, group in findings.groups {
-    for player in group.effects() { labels[player].push("group {at + 1}") }
+    for player in players_of(season, group.effects()) {
+      labels[player].push_unique("group {at + 1}")
+    }
   }
 
   for at, pool in findings.pools {
-    if is_most_of_league(season, pool) { continue }
-    for player in pool { labels[player].push("pool {at + 1}") }
+    players = players_of(season, pool)
+    if is_most_of_league(season, players) { continue }
+    for player in players { labels[player].push("pool {at + 1}") }
   }
 
   labels.map(own => own.join(", "))
 }
 
+// A player's line in the ranking. `printed` is the number that ranks them, if they have one.
+data Line { printed: F64?, cells: List<Text> }
+
+// `lines` has one for each player.
+data Ranking { titles: List<Text>, lines: List<Line> }
+
 pub fn effects(season: Season, model: Model, findings: Findings) -> Text {
+  Ranking { titles, lines } = match season.rating {
+    :single => single_ranking(season, model)
+    :split => split_ranking(season, model)
+  }
+
   // Ranking by what's printed keeps rounding noise from ordering players whose effects are equal.
-  printed = model.effects.map(effect => per_hundred(effect))
-  ranking = season.every_player().sorted_by(player => -printed[player])
-  appearances = season.appearances()
+  order = season.every_player().sorted_by(player => match lines[player].printed {
+    some(points) => -points
+    none => F64.infinity()
+  })
+
   notes = cautions(season, findings)
-  var rows: List<List<Text>> = [["player", "effect", "possessions"]]
-  for player in ranking {
-    var row: List<Text> = [
-      names(season, [player]),
-      signed(printed[player]),
-      "{appearances[player]}",
-    ]
+  var rows: List<List<Text>> = [["player"] + titles]
+  for player in order {
+    var row: List<Text> = [names(season, [player])] + lines[player].cells
     if not notes[player].is_empty() { row.push(notes[player]) }
     rows.push(row)
   }
 
   "Effects in points per 100 possessions (baseline {per_hundred(model.baseline).to_fixed(2)})\n"
-    + unicode.format_table(rows, [:left, :right, :right])
+    + unicode.format_table(
+      rows,
+      [unicode.Align.left] + List.filled(titles.size, unicode.Align.right),
+    )
+}
+
+fn single_ranking(season: Season, model: Model) -> Ranking {
+  appearances = season.appearances()
+  lines = season.every_player().map(player => {
+    printed = per_hundred(model.effects[player])
+    Line { printed, cells: [signed(printed), "{appearances[player]}"] }
+  })
+
+  Ranking { titles: ["effect", "possessions"], lines }
+}
+
+fn split_ranking(season: Season, model: Model) -> Ranking {
+  appearances = season.appearances()
+  lines = season.every_player().map(player => {
+    own = season.rating.ends().map(end => season.roles.find(Role { player, end }))
+    points = own.map(found => found.map(effect => model.effects[effect]))
+    counts = own.map(found => "{found.map(effect => appearances[effect]) else 0}")
+    net = if points is [some(offense), some(defense)] { some(offense + defense) } else { none }
+    printed = ([net] + points).map(value => value.map(per_hundred))
+    Line { printed: printed[0], cells: printed.map(value => value.map(signed) else "-") + counts }
+  })
+
+  Ranking { titles: ["net", "offense", "defense", "off possessions", "def possessions"], lines }
 }
 
 // Rounds to two places, and never returns a negative zero.

@@ -17,6 +17,13 @@ pub table Rating | max_players: Int {
   split          | 5000
 }
 
+pub fn Rating.ends(self) -> List<End> {
+  match self {
+    :single => [:both]
+    :split => [:offense, :defense]
+  }
+}
+
 pub table End | suffix: Str {
   both        | ""
   offense     | "(off)"
