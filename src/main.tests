@@ -640,3 +640,294 @@ test "with --split, 5,001 players are refused, after a bad row and before too fe
     }
   })
 }
+
+test "each end gets its own penalty and advice" with scenarios {
+  rows = """
+    g1,d f,a b,2
+    g1,d f,b c,1
+    g1,b e,d f,0
+    g1,a e,c d,3
+    g1,b e,a c,0
+    g1,a c,d e,3
+    g1,c d,e f,3
+    g1,b e,d f,0
+    g2,a c,d e,3
+    g2,a d,b f,3
+    g2,c f,a d,2
+    g2,b f,c e,0
+    g2,a f,c d,3
+    g2,a c,d e,3
+    g2,c e,b f,2
+    g2,c e,a d,2
+    g3,c d,b f,0
+    g3,b f,a c,0
+    g3,c d,a e,3
+    g3,b f,a d,0
+    g3,d e,c f,0
+    g3,b e,c d,0
+    g3,d f,a c,1
+    g3,a e,c d,3
+    """
+  expected = """
+    3 games, 24 possessions, 6 players
+
+    Validation on whole games (3 folds, seed 0)
+    offense penalty  defense penalty  mean squared error
+                  1                1            0.809116
+                  1               20            0.625487  chosen
+                 20                1            1.555547
+                 20               20            1.463394
+    The smallest candidate won for offense, so a smaller one may do better.
+    The largest candidate won for defense, so a larger one may do better.
+
+    Players the data can't tell apart
+    No groups found.
+
+    Pools whose level the data can't fix
+    Adding the same amount to everyone in a pool fits as well, so compare only within a pool.
+    pool 1: offense of everyone
+    pool 2: defense of everyone
+
+    Effects in points per 100 possessions (baseline 153.23)
+    player      net  offense  defense  off possessions  def possessions
+    a       +114.26  +119.34    -5.08                7                8
+    c        +45.68   +40.54    +5.14                9               10
+    f         -5.03   -10.82    +5.79                8                7
+    d        -12.56   -10.68    -1.88                8               12
+    e        -24.08   -17.41    -6.66                9                6
+    b       -118.28  -120.97    +2.69                7                5
+
+    """
+  with_tool(() => {
+    expect run_command("- --split --penalties 20,1,20", input: csv_of([rows]))
+      == CommandResult { stdout: expected }
+  })
+}
+
+const paired_on_offense = """
+  g1,c f h,d e g,1
+  g1,c d e,a b g,3
+  g1,c d h,a b g,1
+  g1,d g h,c e f,2
+  g1,d f h,b c e,0
+  g1,c d e,a b f,3
+  g1,a b f,c g h,2
+  g1,a b h,d e f,0
+  g1,a b d,c g h,0
+  g1,a b f,c e g,3
+  g1,c e f,a b d,1
+  g1,c d e,b g h,2
+  g2,e f h,a d g,0
+  g2,e f h,a b d,3
+  g2,d e h,a b c,3
+  g2,a b h,c d f,3
+  g2,d f g,a c h,0
+  g2,c e f,a b d,2
+  g2,c e f,b d g,2
+  g2,d f g,a b e,3
+  g2,c d f,a b e,1
+  g2,e g h,a c f,0
+  g2,d f g,a c e,2
+  g2,a b g,c e h,0
+  """
+
+test "two players can be inseparable at one end alone" with scenarios {
+  expected = """
+    2 games, 24 possessions, 8 players
+
+    Validation on whole games (2 folds, seed 0)
+    offense penalty  defense penalty  mean squared error
+                  5                5            1.739887  chosen
+
+    Players the data can't tell apart
+    The penalty, and not the data, decides how each group shares its effect.
+    group 1: a(off) b(off)
+      always play together
+
+    Pools whose level the data can't fix
+    Adding the same amount to everyone in a pool fits as well, so compare only within a pool.
+    pool 1: offense of everyone except a b
+    pool 2: defense of everyone
+
+    Effects in points per 100 possessions (baseline 142.55)
+    player     net  offense  defense  off possessions  def possessions
+    e       +28.06   +19.57    +8.49               10                9
+    d       +17.37    +9.80    +7.57               12                8
+    h       +16.29   -26.92   +43.21               10                5
+    a        +5.86    +6.95    -1.09                6               13  group 1
+    c        -7.32    -3.94    -3.38                9               11
+    f       -11.73    +0.11   -11.84               13                5
+    g       -16.71   -12.53    -4.18                6                9
+    b       -31.83    +6.95   -38.78                6               12  group 1
+
+    """
+  with_tool(() => {
+    expect run_command("- --split --penalties 5", input: csv_of([paired_on_offense]))
+      == CommandResult { stdout: expected }
+  })
+}
+
+test "without --split, one end apart is enough to tell two players apart" with scenarios {
+  expected = """
+    2 games, 24 possessions, 8 players
+
+    Validation on whole games (2 folds, seed 0)
+    penalty  mean squared error
+          5            1.763632  chosen
+
+    Players the data can't tell apart
+    No groups found.
+
+    Pools whose level the data can't fix
+    Adding the same amount to everyone in a pool fits as well, so compare only within a pool.
+    pool 1: everyone
+
+    Effects in points per 100 possessions (baseline 146.35)
+    player  effect  possessions
+    e       +15.96           19
+    a        +9.35           19
+    d        +9.07           20
+    h        +6.34           15
+    c        +0.45           20
+    f        -3.74           18
+    g        -8.14           15
+    b       -29.27           18
+
+    """
+  with_tool(() => {
+    expect run_command("- --penalties 5", input: csv_of([paired_on_offense]))
+      == CommandResult { stdout: expected }
+  })
+}
+
+test "a series between two teams has four pools" with scenarios {
+  rows = """
+    g1,a1 a2 a4 a6 a7,b2 b3 b4 b5 b6,2
+    g1,b2 b3 b4 b5 b6,a1 a2 a4 a6 a7,3
+    g1,a1 a2 a3 a5 a7,b1 b3 b4 b5 b6,2
+    g1,b1 b3 b4 b5 b6,a1 a2 a3 a5 a7,0
+    g1,a1 a3 a4 a5 a6,b1 b2 b3 b4 b6,3
+    g1,b1 b2 b3 b4 b6,a1 a3 a4 a5 a6,2
+    g1,a1 a3 a4 a5 a6,b1 b3 b4 b5 b6,3
+    g1,b1 b3 b4 b5 b6,a1 a3 a4 a5 a6,2
+    g1,a2 a3 a4 a6 a7,b1 b2 b3 b5 b6,3
+    g1,b1 b2 b3 b5 b6,a2 a3 a4 a6 a7,2
+    g1,a1 a3 a4 a6 a7,b1 b3 b4 b5 b6,3
+    g1,b1 b3 b4 b5 b6,a1 a3 a4 a6 a7,0
+    g1,a2 a3 a5 a6 a7,b1 b2 b4 b5 b6,2
+    g1,b1 b2 b4 b5 b6,a2 a3 a5 a6 a7,0
+    g1,a1 a2 a3 a6 a7,b1 b2 b3 b5 b6,0
+    g1,b1 b2 b3 b5 b6,a1 a2 a3 a6 a7,3
+    g2,a3 a4 a5 a6 a7,b2 b3 b4 b5 b6,2
+    g2,b2 b3 b4 b5 b6,a3 a4 a5 a6 a7,2
+    g2,a1 a2 a3 a6 a7,b1 b2 b3 b4 b5,0
+    g2,b1 b2 b3 b4 b5,a1 a2 a3 a6 a7,0
+    g2,a1 a3 a5 a6 a7,b2 b3 b4 b5 b6,0
+    g2,b2 b3 b4 b5 b6,a1 a3 a5 a6 a7,0
+    g2,a1 a2 a3 a6 a7,b1 b3 b4 b5 b6,0
+    g2,b1 b3 b4 b5 b6,a1 a2 a3 a6 a7,3
+    g2,a1 a4 a5 a6 a7,b1 b3 b4 b5 b6,0
+    g2,b1 b3 b4 b5 b6,a1 a4 a5 a6 a7,0
+    g2,a1 a2 a3 a4 a6,b1 b3 b4 b5 b6,2
+    g2,b1 b3 b4 b5 b6,a1 a2 a3 a4 a6,0
+    g2,a1 a2 a3 a5 a7,b1 b2 b3 b4 b5,2
+    g2,b1 b2 b3 b4 b5,a1 a2 a3 a5 a7,0
+    g2,a2 a3 a4 a6 a7,b1 b2 b3 b4 b6,0
+    g2,b1 b2 b3 b4 b6,a2 a3 a4 a6 a7,0
+    """
+  expected = """
+    2 games, 32 possessions, 13 players
+
+    Validation on whole games (2 folds, seed 0)
+    offense penalty  defense penalty  mean squared error
+                 10               10            2.629308  chosen
+
+    Players the data can't tell apart
+    No groups found.
+
+    Pools whose level the data can't fix
+    Adding the same amount to everyone in a pool fits as well, so compare only within a pool.
+    pool 1: offense of everyone who isn't in another pool
+    pool 2: offense of b1 b2 b3 b4 b5 b6
+    pool 3: defense of everyone who isn't in another pool
+    pool 4: defense of b1 b2 b3 b4 b5 b6
+
+    Effects in points per 100 possessions (baseline 131.93)
+    player     net  offense  defense  off possessions  def possessions
+    a5      +31.07   +14.29   +16.78                8                8
+    a4      +27.38   +32.46    -5.08                9                9
+    a3      +21.25   +12.31    +8.94               14               14
+    b2       +9.72    +7.69    +2.03               10               10  pool 2, pool 4
+    b3       +8.35    +5.52    +2.84               15               15  pool 2, pool 4
+    b6       +6.15   +13.62    -7.46               14               14  pool 2, pool 4
+    b5       -7.29    -0.70    -6.59               14               14  pool 2, pool 4
+    a1       -7.88    -5.54    -2.34               12               12
+    a2       -7.91    -6.81    -1.10               10               10
+    a7      -11.38   -21.52   +10.15               13               13
+    a6      -20.62    -9.23   -11.39               14               14
+    b1      -23.02   -16.60    -6.42               13               13  pool 2, pool 4
+    b4      -25.81   -25.48    -0.34               14               14  pool 2, pool 4
+
+    """
+  with_tool(() => {
+    expect run_command("- --split --penalties 10", input: csv_of([rows]))
+      == CommandResult { stdout: expected }
+  })
+}
+
+test "a tie between mirrored pairs goes to the larger offense penalty" with scenarios {
+  rows = """
+    g1,a b,c d,3
+    g1,c d,a b,0
+    g1,b e,c d,0
+    g1,c d,b e,3
+    g1,a d,b c,0
+    g1,b c,a d,3
+    g1,a d,b c,2
+    g1,b c,a d,1
+    g1,b e,a d,0
+    g1,a d,b e,3
+    g2,a d,b e,3
+    g2,b e,a d,0
+    g2,d e,a b,0
+    g2,a b,d e,3
+    g2,a d,b e,2
+    g2,b e,a d,1
+    g2,c e,a d,2
+    g2,a d,c e,1
+    g2,a b,c e,2
+    g2,c e,a b,1
+    """
+  expected = """
+    2 games, 20 possessions, 5 players
+
+    Validation on whole games (2 folds, seed 0)
+    offense penalty  defense penalty  mean squared error
+                  1                1            0.919854
+                  1                4            0.843830
+                  4                1            0.843830  chosen
+                  4                4            0.869103
+    The largest candidate won for offense, so a larger one may do better.
+    The smallest candidate won for defense, so a smaller one may do better.
+
+    Players the data can't tell apart
+    The penalty, and not the data, decides how each group shares its effect.
+    group 1: a(off) b(off) c(off) d(off) e(off)
+      in every possession, 2 = [a(off)] + [b(off)] + [c(off)] + [d(off)] + [e(off)]
+    group 2: a(def) b(def) c(def) d(def) e(def)
+      in every possession, 0 = [a(def)] + [b(def)] + [c(def)] + [d(def)] + [e(def)] + 2
+
+    Effects in points per 100 possessions (baseline 149.76)
+    player      net  offense  defense  off possessions  def possessions
+    a       +106.69   +30.42   +76.28                9                9  group 1, group 2
+    c        +92.96   +35.61   +57.35                6                6  group 1, group 2
+    b        -14.42    -4.19   -10.23                9                9  group 1, group 2
+    d        -73.36   -21.03   -52.33                9                9  group 1, group 2
+    e       -111.87   -40.81   -71.06                7                7  group 1, group 2
+
+    """
+  with_tool(() => {
+    expect run_command("- --split --penalties 1,4", input: csv_of([rows]))
+      == CommandResult { stdout: expected }
+  })
+}
