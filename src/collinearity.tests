@@ -319,3 +319,19 @@ test "the drawn seasons with newcomers have large groups, tied and whole" {
   expect groups.any(group => group is :linked(linked) and linked.effects.size == 12)
   expect groups.any(group => group is :linked(linked) and linked.effects.size > 12)
 }
+
+test "the drawn seasons have every kind of finding about split effects" {
+  drawn =
+    League.all.flat_map(kind => List.filled_by(100, seed => season_of(kind.rows(seed), :split)))
+  found = drawn.map(season => find(season))
+  for pool_count in 0..=4 {
+    expect found.any(findings => findings.pools.size == pool_count)
+  }
+
+  groups = found.filter(findings => findings.pools.size > 0).flat_map(findings => findings.groups)
+  expect groups.any(group => group is :together(unit) and unit.opponents.is_empty())
+  expect groups.any(group => group is :together(unit) and not unit.opponents.is_empty())
+  expect groups.any(group => group is :linked(linked) and linked.effects.size <= 12)
+  expect groups.any(group => group is :linked(linked) and linked.effects.size > 12)
+  expect groups.any(group => group is :tied_to_pools(_))
+}

@@ -3,6 +3,7 @@ import random
 import server/scenarios { CommandResult, run_command, write_file }
 import ./plain
 import ./read_back
+import ./read_back_split
 import ./samples { League, csv_of }
 
 fn with_tool(scene: fn()) {
@@ -56,10 +57,11 @@ test "the order of the rows and of the candidates doesn't matter" (seed: Int) wi
   rows = each(League.all).rows(seed)
   var rng = random.new(seed)
   shuffled = rng.sample(rows, rows.size)
+  flag: Str = each("", " --split")
   with_tool(() => {
-    first = run_command("- --penalties 1,10 --folds 2 --seed {seed}", input: csv_of(rows))
+    first = run_command("- --penalties 1,10 --folds 2 --seed {seed}{flag}", input: csv_of(rows))
     expect first.exit_code == 0
-    expect run_command("- --penalties 10,1 --folds 2 --seed {seed}", input: csv_of(shuffled))
+    expect run_command("- --penalties 10,1 --folds 2 --seed {seed}{flag}", input: csv_of(shuffled))
       == first
   })
 }
@@ -929,5 +931,28 @@ test "a tie between mirrored pairs goes to the larger offense penalty" with scen
   with_tool(() => {
     expect run_command("- --split --penalties 1,4", input: csv_of([rows]))
       == CommandResult { stdout: expected }
+  })
+}
+
+fn expect_true_split_report(lines: [Text], penalties: [F64], seed: Int) {
+  list = penalties.map(penalty => "{penalty}").join(",")
+  ran = run_command("- --split --penalties {list} --folds 2 --seed {seed}", input: csv_of(lines))
+  expect ran.exit_code == 0
+  read_back_split.expect_report(ran.stdout, plain.rows_of(lines), penalties, seed)
+}
+
+test "all that a split report says is true of the rows" (seed: Int) with scenarios {
+  lines = each(League.all).rows(seed)
+  with_tool(() => expect_true_split_report(lines, [0.5, 4.0, 30.0], seed))
+}
+
+test "with --split, the busiest effect sets the smallest penalty" (seed: Int) with scenarios {
+  lines = each(League.all).rows(seed)
+  limit = plain.smallest_penalty(plain.split(plain.rows_of(lines)))
+  below = limit.nextafter(0.0)
+  with_tool(() => {
+    expect_true_split_report(lines, [limit, 30.0], seed)
+    expect run_command("- --split --penalties 30,{below}", input: csv_of(lines))
+      == failed("the penalty {below} is too small to fit this data accurately")
   })
 }

@@ -16,8 +16,20 @@ pub fn rows_of(lines: [Text]) -> List<Row> {
   })
 }
 
+// With --split, a player's two effects are like two players, who each keep to one end.
+pub fn split(rows: [Row]) -> List<Row> {
+  rows.map(row => Row {
+    ..row,
+    offense: row.offense.map(id => "{id}(off)"),
+    defense: row.defense.map(id => "{id}(def)"),
+  })
+}
+
+// Defense effects come last, and the rest of the order is by ID.
+pub fn sort_key(name: Str) -> (Bool, Text) { (name.ends_with("(def)"), name.cut('(').0) }
+
 pub fn players_in(rows: [Row]) -> List<Text> {
-  Set.of(rows.flat_map(row => row.offense + row.defense)).keys().sorted()
+  Set.of(rows.flat_map(row => row.offense + row.defense)).keys().sorted_by(name => sort_key(name))
 }
 
 pub fn Row.sign(self, player: Text) -> Int { Int(@offense.has(player)) - Int(@defense.has(player)) }
@@ -52,10 +64,14 @@ pub fn smallest_penalty(rows: [Row]) -> F64 {
 
 // Returns each player's effect and then the baseline. Nothing is rounded until the last division.
 pub fn exact_fit(rows: [Row], players: [Text], penalty: F64) -> List<F64> {
+  exact_fit_each(rows, players, List.filled(players.size, penalty))
+}
+
+pub fn exact_fit_each(rows: [Row], players: [Text], penalties: [F64]) -> List<F64> {
   // A float is a whole number over a power of two, so the equations can be scaled to integers.
-  var numerator = penalty, shift = 0
-  while numerator != numerator.floor() {
-    numerator *= 2.0
+  var numerators = copy penalties, shift = 0
+  while numerators.any(numerator => numerator != numerator.floor()) {
+    for edit numerator in numerators { numerator *= 2.0 }
     shift += 1
   }
 
@@ -69,8 +85,11 @@ pub fn exact_fit(rows: [Row], players: [Text], penalty: F64) -> List<F64> {
   }
 
   var equations = sums.map(row => row.map(sum => Integer.from_i128(sum).shl(shift)))
-  ridge = Integer.from_float(numerator) else panic("the penalty is finite")
-  for i in 0..players.size { equations[i][i] = equations[i][i].add(ridge) }
+  for i, numerator in numerators {
+    ridge = Integer.from_float(numerator) else panic("the penalty is finite")
+    equations[i][i] = equations[i][i].add(ridge)
+  }
+
   solve(equations)
 }
 

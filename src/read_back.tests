@@ -1,18 +1,11 @@
 // Reads a printed report as the analyst would, and checks each statement in it against the rows.
 import ./folds
-import ./plain { Row, column, exact_fit, players_in, possessions_of }
+import ./plain { Row, column, exact_fit, players_in, possessions_of, sort_key }
 
 // The report has to be for two folds, and the penalties have to be in order.
 pub fn expect_report(report: Str, rows: [Row], penalties: [F64], seed: Int) {
   sections = report.split_text("\n\n").map(section => section.lines())
-  games = Set.of(rows.map(row => row.game)).keys().sorted()
-  expect sections[0]
-    == ["{games.size} games, {rows.size} possessions, {players_in(rows).size} players"]
-
-  expect sections[1][0] == "Validation on whole games (2 folds, seed {seed})"
-  of_game = folds.deal(games.size, 2, seed).of_game
-  halves =
-    [0, 1].map(fold => rows.filter(row => games.find(row.game) is some(at) and of_game[at] == fold))
+  halves = read_folds(sections, rows, seed)
   chosen = read_scores(sections[1][2..], rows, halves, penalties)
 
   groups = read_groups(sections[2][1..], rows)
@@ -25,12 +18,23 @@ pub fn expect_report(report: Str, rows: [Row], penalties: [F64], seed: Int) {
   expect_effects(sections[sections.size - 1], rows, chosen, members, pools)
 }
 
-fn words(text: Str) -> List<Text> { text.words().map(word => "{word}") }
+// Checks the counts and the seed, and returns the rows of each fold.
+pub fn read_folds(sections: [List<Str>], rows: [Row], seed: Int) -> List<List<Row>> {
+  games = Set.of(rows.map(row => row.game)).keys().sorted()
+  expect sections[0]
+    == ["{games.size} games, {rows.size} possessions, {players_in(rows).size} players"]
 
-fn number(text: Str) -> F64 { text.to_float() else panic("not a number: {text}") }
+  expect sections[1][0] == "Validation on whole games (2 folds, seed {seed})"
+  of_game = folds.deal(games.size, 2, seed).of_game
+  [0, 1].map(fold => rows.filter(row => games.find(row.game) is some(at) and of_game[at] == fold))
+}
+
+pub fn words(text: Str) -> List<Text> { text.words().map(word => "{word}") }
+
+pub fn number(text: Str) -> F64 { text.to_float() else panic("not a number: {text}") }
 
 // A number that's halfway between two that can be printed may go either way.
-fn expect_rounded(printed: Str, exact: F64, last_place: F64) {
+pub fn expect_rounded(printed: Str, exact: F64, last_place: F64) {
   expect (number(printed) - exact).abs() <= last_place / 2.0 + 1e-10
 }
 
@@ -96,7 +100,7 @@ fn read_tie(explanation: [Str]) -> Int? {
   digits.to_int().map(pool => pool - 1)
 }
 
-fn expect_explanation(lines: [Str], group: [Text], rows: [Row]) {
+pub fn expect_explanation(lines: [Str], group: [Text], rows: [Row]) {
   for player in group { expect is_determined(player, group, rows) }
   if lines == ["always play together"] {
     expect group.size > 1 and group.all(player => column(player, rows) == column(group[0], rows))
@@ -105,7 +109,7 @@ fn expect_explanation(lines: [Str], group: [Text], rows: [Row]) {
 
   if lines is [line] and line.strip_prefix("always on court together, ") is some(matchup) {
     (left, some(right)) = matchup.cut_text(" against ") else panic("no opponents: {line}")
-    expect (words(left) + words(right)).sorted() == group
+    expect (words(left) + words(right)).sorted_by(name => sort_key(name)) == group
     for a in words(left) {
       for b in words(right) { expect rows.all(row => row.sign(a) == -row.sign(b)) }
     }
@@ -114,7 +118,8 @@ fn expect_explanation(lines: [Str], group: [Text], rows: [Row]) {
   }
 
   // The equations use only the first of any players who are always on court together.
-  firsts = group.filter(a => not group.any(b => b < a and are_inseparable(a, b, rows)))
+  firsts =
+    group.filter(a => not group.any(b => sort_key(b) < sort_key(a) and are_inseparable(a, b, rows)))
   count = firsts.size - rank_of(firsts, rows)
   if group.size > 12 {
     expect lines
@@ -218,7 +223,7 @@ fn can_compare(a: Text, b: Text, rows: [Row]) -> Bool {
   plain.rank(others + [merged]) < rank_of(everyone, rows)
 }
 
-fn expect_nobody_is_missing(groups: [List<Text>], pools: [List<Text>], rows: [Row]) {
+pub fn expect_nobody_is_missing(groups: [List<Text>], pools: [List<Text>], rows: [Row]) {
   everyone = players_in(rows)
   named = (groups + pools).flat_map(players => players)
   for at, a in everyone {
@@ -229,15 +234,15 @@ fn expect_nobody_is_missing(groups: [List<Text>], pools: [List<Text>], rows: [Ro
   }
 }
 
-fn rank_of(players: [Text], rows: [Row]) -> Int {
+pub fn rank_of(players: [Text], rows: [Row]) -> Int {
   plain.rank(players.map(player => column(player, rows)))
 }
 
-fn is_determined(player: Text, among: [Text], rows: [Row]) -> Bool {
+pub fn is_determined(player: Text, among: [Text], rows: [Row]) -> Bool {
   rank_of(among.filter(other => other != player), rows) == rank_of(among, rows)
 }
 
-fn are_inseparable(a: Text, b: Text, rows: [Row]) -> Bool {
+pub fn are_inseparable(a: Text, b: Text, rows: [Row]) -> Bool {
   [1, -1].any(side => rows.all(row => row.sign(a) == side * row.sign(b)))
 }
 
