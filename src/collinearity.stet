@@ -87,7 +87,13 @@ fn find_split(gram: [List<Int>], roles: [Role]) -> Findings {
   outermost = components(gram, units)
   pools = outermost.flat_map(component => component.pools(roles)).sorted()
   pooled = pools.flat_map(pool => pool)
-  var groups = together_groups(units) + groups_outside(pooled, gram, units)
+  var groups = together_groups(units)
+  if pools.is_empty() {
+    // A second search would find the same components, and with few lineups it takes most of a run.
+    groups.extend(outermost.flat_map(component => component.groups(component.core(), gram)))
+  } else {
+    groups.extend(groups_outside(pooled, gram, units))
+  }
 
   named = Set.of(pooled + groups.flat_map(group => group.effects()))
   collinear = effects_of(outermost.flat_map(component => component.units))
