@@ -38,15 +38,15 @@ def simulate():
                 offense, defense = defense, offense
 
 
-def run_on(rows, penalties, **options):
+def run_on(rows, penalties, *flags, **options):
     with open("season.csv", "w") as file:
         file.writelines(["game,offense,defense,margin\n", *rows])
-    command = [os.environ["PROGRAM"], "season.csv", "--penalties", penalties, "--seed", "7"]
+    command = [os.environ["PROGRAM"], "season.csv", "--penalties", penalties, "--seed", "7", *flags]
     return subprocess.run(command, stdout=subprocess.PIPE, text=True, **options)
 
 
-def report_on(rows, penalties="1,600,100000"):
-    return run_on(rows, penalties, check=True).stdout
+def report_on(rows, penalties="1,600,100000", *flags):
+    return run_on(rows, penalties, *flags, check=True).stdout
 
 
 def normal_equations(rows, players):
@@ -119,6 +119,31 @@ for penalty, text in [("600", report), (smallest, report_on(rows, smallest))]:
         effect, count = printed[player]
         assert Decimal(effect) == round(100 * weights[at], 2), (penalty, player, effect, weights[at])
         assert int(count) == gram[at][at], (player, count)
+
+# With --split, each end has a pool and its own groups. At the smallest penalty, shared effects and
+# the pools' levels are only right if the penalty settled them: each end's effects add up to zero.
+split_smallest = f"{max(gram[at][at] for at in range(len(players))) // 2}e-11"
+for penalties in ["1,600", split_smallest]:
+    sections = [part.splitlines()[2:] for part in report_on(rows, penalties, "--split").split("\n\n")]
+    assert sections[2][::2] == [
+        "group 1: t00p00(off) t00p01(off)",
+        "group 2: t00p00(def) t00p01(def)",
+        "group 3: t01p00(off) t01p01(off) t01p02(off)",
+        "group 4: t01p00(def) t01p01(def) t01p02(def)",
+    ], sections[2]
+    others = "everyone except t00p00 t00p01 t01p00 t01p01 t01p02"
+    assert sections[3] == [f"pool 1: offense of {others}", f"pool 2: defense of {others}"], sections[3]
+    printed = {line.split()[0]: [float(cell) for cell in line.split()[1:6]] for line in sections[4]}
+    for at, player in enumerate(players):
+        assert printed[player][3:] == [gram[at][at] / 2] * 2, (player, printed[player])
+    for end in (1, 2):
+        assert printed["t00p00"][end] == printed["t00p01"][end]
+        assert abs(statistics.mean(cells[end] for cells in printed.values())) <= 0.005
+    if penalties == "1,600":
+        assert sections[1][3].split()[::3] == ["600", "chosen"], sections[1]
+        # The single effect is about half of net.
+        gap = statistics.mean(abs(printed[player][0] / 2 - estimates[player]) for player in players)
+        assert gap < 0.5, gap
 
 # A newcomer's one short-handed possession marks nobody else who wasn't marked before.
 extra = f"g0,{' '.join(rosters[2][:3])} new,{' '.join(rosters[3][:5])},2\n"
