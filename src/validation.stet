@@ -18,7 +18,15 @@ pub fn Pair.at(self, end: End) -> Penalty {
   }
 }
 
-fn Pair.by_effect(self, season: Season) -> List<Penalty> { season.roles.map(role => @at(role.end)) }
+fn Pair.by_effect(self, season: Season) -> List<Penalty> {
+  // Every effect gets its own end's penalty.
+  claim result.size == season.roles.size
+  claim every effect, role in season.roles {
+    result[effect] == if role.end is :defense { @defense } else { @offense }
+  }
+
+  season.roles.map(role => @at(role.end))
+}
 
 // `by_fold` has each fold's total squared error. `error` is the mean over every possession, each
 // predicted while its game was held out.
@@ -32,9 +40,14 @@ spec fn is_unbeaten(score: Score, scores: [Score]) -> Bool {
   every other in scores { score.error <= other.error * 1.000_000_000_001 }
 }
 
+spec fn precedes(a: Pair, b: Pair) -> Bool {
+  a.offense < b.offense or (a.offense == b.offense and a.defense < b.defense)
+}
+
 spec fn wins(chosen: Score, scores: [Score]) -> Bool {
-  is_unbeaten(chosen, scores)
-    and every score in scores { score.pair <= chosen.pair or not is_unbeaten(score, scores) }
+  is_unbeaten(chosen, scores) and every score in scores {
+    if precedes(chosen.pair, score.pair) { not is_unbeaten(score, scores) }
+  }
 }
 
 // Each penalty is a candidate, and they can differ only if the ends are split.
@@ -82,7 +95,9 @@ pub fn estimate(season: Season, dealt: Folds, candidates: [Penalty]) -> Estimate
   }
 
   claim if succeeds {
-    every at in 1..result.scores.size { result.scores[at - 1].pair < result.scores[at].pair }
+    every at in 1..result.scores.size {
+      precedes(result.scores[at - 1].pair, result.scores[at].pair)
+    }
   }
 
   // Each fold's games are predicted by a fit to the other folds.
@@ -104,7 +119,7 @@ pub fn estimate(season: Season, dealt: Folds, candidates: [Penalty]) -> Estimate
     )
   }
 
-  pairs = pair_up(in_order(candidates), season.rating)
+  pairs = in_order(pair_up(candidates, season.rating))
   scores = score_each(season, dealt, pairs)
 
   // A fold has fewer possessions than the season, so it may have accepted a penalty that's too
@@ -116,17 +131,22 @@ pub fn estimate(season: Season, dealt: Folds, candidates: [Penalty]) -> Estimate
   Estimate { scores, pair, model: ridge.fit(products, pair.by_effect(season)) }
 }
 
-fn in_order(candidates: [Penalty]) -> List<Penalty> {
-  claim every penalty in candidates { result.has(penalty) }
-  claim every penalty in result { candidates.has(penalty) }
-  claim every at in 1..result.size { result[at - 1] < result[at] }
+fn in_order(offered: [Pair]) -> List<Pair> {
+  claim every pair in offered { result.has(pair) }
+  claim every pair in result { offered.has(pair) }
+  claim every at in 1..result.size { precedes(result[at - 1], result[at]) }
 
-  var penalties = candidates.sorted()
-  penalties.dedup()
-  penalties
+  var pairs = offered.sorted()
+  pairs.dedup()
+  pairs
 }
 
 fn pair_up(penalties: [Penalty], rating: Rating) -> List<Pair> {
+  claim every pair in result { is_offered(pair, penalties, rating) }
+  claim every pair: Pair {
+    if is_offered(pair, penalties, rating) { result.has(pair) }
+  }
+
   match rating {
     :single => penalties.map(penalty => Pair { offense: penalty, defense: penalty })
     :split => penalties.flat_map(offense => penalties.map(defense => Pair { offense, defense }))
