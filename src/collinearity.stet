@@ -29,6 +29,8 @@ pub const max_effects_for_equations = 12
 pub data Findings { groups: List<Group>, pools: List<List<Effect>> }
 
 pub fn Group.effects(self) -> List<Effect> {
+  claim every effect in result { @has(effect) }
+
   match self {
     :together(unit) => effects_of([unit])
     :linked(linked) => linked.effects
@@ -95,11 +97,30 @@ fn find_split(gram: [List<Int>], roles: [Role]) -> Findings {
     groups.extend(groups_outside(pooled, gram, units))
   }
 
-  named = Set.of(pooled + groups.flat_map(group => group.effects()))
-  collinear = effects_of(outermost.flat_map(component => component.units))
-  unnamed = collinear.filter(effect => not named.has(effect))
-  if not unnamed.is_empty() { groups.push(:tied_to_pools(unnamed)) }
-  Findings { groups, pools }
+  var findings = Findings { groups, pools }
+  findings.name_the_rest(effects_of(outermost.flat_map(component => component.units)))
+  findings
+}
+
+spec fn Group.has(self, effect: Effect) -> Bool {
+  match self {
+    :together(unit) => unit.side.has(effect) or unit.opponents.has(effect)
+    :linked(linked) => linked.effects.has(effect)
+    :tied(tied) => tied.effects.has(effect)
+    :tied_to_pools(effects) => effects.has(effect)
+  }
+}
+
+spec fn Findings.names(self, effect: Effect) -> Bool {
+  (any pool in @pools { pool.has(effect) }) or any group in @groups { group.has(effect) }
+}
+
+fn Findings.name_the_rest(edit self, collinear: [Effect]) {
+  claim every effect in collinear { @names(effect) }
+
+  named = @pools + @groups.map(group => group.effects())
+  unnamed = collinear.filter(effect => not named.any(effects => effects.has(effect)))
+  if not unnamed.is_empty() { @groups.push(:tied_to_pools(unnamed)) }
 }
 
 const min_split_pool_size = 6
