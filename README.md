@@ -8,7 +8,8 @@ holding out whole games, and names the players that the data can't tell apart.
 
 `--penalties` lists your candidates. `--seed` (default 0) shuffles the games into `--folds` groups
 (default 5, or one for each game if there are fewer). A file named `-` is standard input. The exit
-code is 1 if the input can't be analyzed, and 2 for a wrong option.
+code is 1 if the input can't be analyzed, and 2 for a wrong option. `--split` rates offense and
+defense separately.
 
 ## Input
 A CSV file with a row for each possession. Spaces separate the player IDs, and the margin is the
@@ -21,7 +22,8 @@ offense's points minus the defense's on that possession.
 IDs are taken as written, so `G1` and `g1` are two games, and `1-2-3` is one player. But a player's
 ID can't contain any of `, ; | [ ] ( ) { }`, so a lineup such as `[a b c]` is refused. A game's ID can.
 
-The limit is 10,000 players, and a file with more is refused as soon as it has been read.
+The limit is 10,000 players, or 5,000 with `--split`, and a file with more is refused as soon as it
+has been read.
 
 ## The model
 A margin is predicted as a baseline, plus the offense's effects, minus the defense's. The fit
@@ -54,22 +56,63 @@ possessions. For the example, it includes:
 
 Two players who are in no group can be compared, unless a pool has one and not the other.
 
+## Offense and defense
+    tmp/impact examples/scrimmages.csv --split --penalties 10,30,100 --seed 7
+
+With `--split`, a player `a` has the effects `a(off)` and `a(def)`, and positive is good at both ends.
+Each end has its own penalty, so every ordered pair of your candidates is scored, on the same folds. A
+tie goes to the larger offense penalty, and then the larger defense penalty. This example chooses 100
+for offense and 10 for defense, and its report includes:
+
+    group 1: p01(off) p02(off)
+      always play together
+
+    pool 1: offense of everyone except p01 p02 p03 p04 p05
+    pool 2: defense of everyone except p01 p02 p03 p04 p05
+
+    player     net  offense  defense  off possessions  def possessions
+    p01     +21.11    +2.17   +18.94               38               38  group 1, group 2
+    p02     +21.11    +2.17   +18.94               38               38  group 1, group 2
+    p06     +18.43    +5.31   +13.12               36               36
+
+Net is offense plus defense. **The single effect is about half of net,** since it's per 100
+possessions at either end, and net is per 100 at each. The two differ more in a small file like this
+one, where the penalties weigh more. A player who never played an end has `-` there and for net, and
+comes last.
+
+- Groups and pools are of effects, since two players may be inseparable at one end alone. A group may
+  span both ends. `[a(off)]` is 1 when a is on offense, `[a(def)]` is -1 on defense, and both are
+  otherwise 0.
+- A pool is six or more effects at one end that can all be compared with each other and with no other
+  at that end, and whose level the data can't fix. An ordinary season has two, and a series between
+  two teams has four. No effect is in both a pool and a group.
+- A last group that's **tied to the pools' levels** has any other collinear effects. They'd have to
+  move if the pools' levels did.
+
+Two effects at one end that are in no group can be compared, unless a pool has one and not the other.
+
 ## How sure it is
 **Proved,** for every input that's accepted. That valid input is accepted is only tested.
 - *Rows become games.* The rows with one game ID become one game, which has a possession for each of
   them, with its margin, and no others. Every row has a game ID, and a number for its margin. Reading
   each row's players is only tested, and so is refusing an ID with a bracket or an invisible character.
-- *At most 10,000 players.* No season that's read has more, and a refusal for too many gives a count
-  above that. Counting the file's players is only tested.
+- *Splitting loses nothing.* With `--split`, each possession keeps its game and margin, and has just its
+  offense's offense effects and its defense's defense effects. That a player has one effect for each
+  end they played, and no others, is only tested.
+- *At most 10,000 players, or 5,000 with `--split`.* No season that's read has more, and a refusal for
+  too many gives a count above that. Counting the file's players is only tested.
 - *No game is split.* Every game is held out in exactly one fold and fitted in all the others. No
   fold has one game ID on both sides, or an empty side.
 - *A fit reads only its own games.* It's given the penalty and sums, which are exactly the totals of
-  those games' possessions. The final fit is to every game, at the chosen penalty. Solving for the
-  effects is in floats, and isn't proved.
+  those games' possessions. The final fit is to every game, at the chosen penalty, or with `--split`,
+  each effect at its own end's. Solving for the effects is in floats, and isn't proved.
 - *The penalty is your best candidate.* Each candidate is scored once, and nothing else is. Its score
   comes from every fold, as predicted by a fit to the others at that penalty. The chosen penalty is
-  the largest candidate whose score is within a part in 10^12 of the least. Predicting a fold's
-  margins and adding up its errors is only tested.
+  the largest candidate whose score is within a part in 10^12 of the least. With `--split`, all of
+  that holds of the ordered pairs, where larger goes by offense and then by defense. Predicting a
+  fold's margins and adding up its errors is only tested.
+- *With `--split`, every effect that's found to be collinear is put in a group or a pool.* Finding
+  them is only tested, and so is which effects can be compared.
 
 It's also proved that the call that prints the report is made only after the whole analysis has
 succeeded, and that a run that fails calls for an error message. Its words and exit code are only tested.
@@ -83,11 +126,14 @@ options, or the report.
 - Drawn seasons are run through the command: small ones, five a side with up to 32 players, and
   leagues with short-handed newcomers. Each printed count, error, effect, mark, group, pool and equation
   is checked against a plain model of the rows, which fits in exact fractions. That includes that no
-  collinear player goes unnamed, and which groups' majorities are pools.
-- That's also done at the smallest accepted penalty, where a fit is right to 13 digits of its largest
-  number. The next float below that penalty is refused.
-- In one full simulated season, every effect and count is checked against a 36-digit solution.
-- A possession among other players doesn't hide a group, in a pool where most are in no group.
+  collinear player goes unnamed, and which groups' majorities are pools. The same seasons are run with
+  `--split`, where the model also works out the pools, and which effects can be compared.
+- That's also done at the smallest accepted penalty, where a fit of single effects is right to 13
+  digits of its largest number. The next float below that penalty is refused.
+- In one full simulated season, every single effect and count is checked against a 36-digit solution.
+  With `--split`, its groups, pools and counts are checked, and that net is about twice the single effect.
+- Without `--split`, a possession among other players doesn't hide a group, in a pool where most are
+  in no group.
 - The order of the rows and the number of cores don't change the report.
 
 ## Size
@@ -96,3 +142,7 @@ Ten times the possessions with 3,000 players took 32 s and 1 GB. Memory grows wi
 number of players, and time with its cube. Having fewer distinct lineups than players is slower:
 1,200 players in 800 random matchups took 39 s. At the limit of 10,000 players, one candidate and two
 folds took 9 minutes and 2.5 GB.
+
+`--split` doubles the effects and squares the number of fits, so that season took 5 s, and 600 players
+in 400 random matchups took 41 s. At the limit of 5,000 players, with two million possessions, one
+candidate and two folds took 10 minutes and 2.9 GB.

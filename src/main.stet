@@ -1,4 +1,4 @@
-// impact FILE --penalties LIST [--folds N] [--seed N]
+// impact FILE --penalties LIST [--folds N] [--seed N] [--split]
 import cli
 import io
 import system

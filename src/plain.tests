@@ -40,6 +40,7 @@ pub fn column(player: Text, rows: [Row]) -> List<Int> { rows.map(row => row.sign
 
 // Returns how much these columns add to the rank of a constant one, by fraction-free elimination.
 // Each entry is a minor of X, so with five a side, a product of two fits for up to 35 players.
+// A split season has more columns, but sparser ones, and an overflow would panic.
 pub fn rank(columns: [List<Int>]) -> Int {
   var rest = columns.map(values => values.map(value => i128(value - values[0])))
   var found = 0, divisor = i128(1)
