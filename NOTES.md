@@ -1,10 +1,10 @@
 # Notes
 
 ## Open questions
-- With `--split`, when are the groups inside a wider group named? The ticket says to name groups "as is
-  done today", which looks inside a group if most of it can be compared. Today that goes by the group's
-  own equations, and counts players who are always on court together, whom the ticket compares with
-  none. I kept today's way. The stricter reading would only drop some inner groups, which are all true.
+- Should `--min-possessions` hide a player from the groups and pools too? The ticket leaves them "out
+  of the report", but rule 4 and SPEC.md have every collinear player named, and a ranked player's group
+  would be false without its other members. I kept the rule: they lose their line in the ranking, and
+  the groups and pools read as they do without the option. So their IDs can still appear there.
 
 ## Rules that must always hold
 1. A game is never split between fitting and validation, and each game is held out exactly once.
@@ -20,6 +20,8 @@
    With `--split`, that holds of two effects at one end.
 8. A file that's refused gets a reason, and no part of a report.
 9. A file with more than 10,000 players, or 5,000 with `--split`, is refused before any fit is begun.
+10. Every player with at least `--min-possessions` is ranked, with the same numbers as without the option.
+11. The count of those left out, plus the number ranked, is the number of players in the file.
 
 ## Other rules
 - The margin is that of one possession, and is a whole number. Without `--split`, a player has one
@@ -55,6 +57,13 @@
   but its equations are only counted.
 - A pool of more than half the players is described by who it leaves out, and isn't marked beside
   their effects.
+- `--min-possessions` counts offense and defense together, and changes only the ranking. Those it leaves
+  out still count in the fit, the choice of penalty, the totals, the limit on players and a pool's
+  "everyone" and "more than half".
+- The ranking's columns are as wide as its titles and the ranked players need. Its heading and titles
+  are printed even if nobody is ranked.
+- The `Left out:` line comes straight after the ranking, and only if someone was. Its numbers have no
+  commas. Like the other options' whole numbers, the minimum has to fit in 64 bits.
 
 ## Other rules with `--split`
 The rules above hold, except as follows.
@@ -75,4 +84,7 @@ The rules above hold, except as follows.
   lack that end, and "another pool" means one at that end.
 - Groups are named among the effects in no pool: those always on court together, and then those tied
   by equations. A group may span both ends, and never becomes a pool. Its limit of 12 counts effects.
+- The groups inside a wider group are named as they are without the flag. Whether more than half of it
+  can be compared goes by the group's own equations, and there effects that are always on court together
+  are judged as one, and each counts toward the half.
 - Any collinear effects still unnamed form one last group, tied to the pools' levels.
