@@ -1,4 +1,4 @@
-// impact FILE --penalties LIST [--folds N] [--seed N] [--split]
+// impact FILE --penalties LIST [--folds N] [--seed N] [--split] [--min-possessions N]
 import cli
 import io
 import system
@@ -20,11 +20,14 @@ data Options {
   folds: FoldCount?,
   seed: Int = 0,  // the seed for shuffling the games
   split: Bool,    // rate offense and defense separately
+  // leave out of the ranking anyone with fewer possessions, at both ends together
+  min_possessions: PossessionCount = 0,
 }
 
 Options is cli.Cli { file as "FILE", penalties as "--penalties LIST" }
 
 type FoldCount = Int where it >= 2, "must be at least 2"
+type PossessionCount = Int where it >= 0, "must be 0 or more"
 
 data Candidates { penalties: List<Penalty> }
 
@@ -60,7 +63,7 @@ fn analyze(text: Str, options: Options) -> Text uses nothing {
     report.penalties(season.rating, estimate, dealt, options.seed),
     report.groups(season, findings.groups),
     report.pools(season, findings.pools),
-    report.effects(season, estimate.model, findings),
+    report.effects(season, estimate.model, findings, options.min_possessions),
   ]
 
   sections.filter(section => not section.is_empty()).join("\n")

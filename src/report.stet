@@ -158,21 +158,16 @@ data Line { printed: F64?, cells: List<Text> }
 // `lines` has one for each player.
 data Ranking { titles: List<Text>, lines: List<Line> }
 
-pub fn effects(season: Season, model: Model, findings: Findings) -> Text {
+pub fn effects(season: Season, model: Model, findings: Findings, min_possessions: Int) -> Text {
   Ranking { titles, lines } = match season.rating {
     :single => single_ranking(season, model)
     :split => split_ranking(season, model)
   }
 
-  // Ranking by what's printed keeps rounding noise from ordering players whose effects are equal.
-  order = season.every_player().sorted_by(player => match lines[player].printed {
-    some(points) => -points
-    none => F64.infinity()
-  })
-
+  ranked = rank(season, lines, min_possessions)
   notes = cautions(season, findings)
   var rows: List<List<Text>> = [["player"] + titles]
-  for player in order {
+  for player in ranked {
     var row: List<Text> = [names(season, [player])] + lines[player].cells
     if not notes[player].is_empty() { row.push(notes[player]) }
     rows.push(row)
@@ -183,7 +178,30 @@ pub fn effects(season: Season, model: Model, findings: Findings) -> Text {
       rows,
       [unicode.Align.left] + List.filled(titles.size, unicode.Align.right),
     )
+    + left_out(season.players.size - ranked.size, min_possessions)
 }
+
+// Returns the players who have enough possessions, best first.
+fn rank(season: Season, lines: [Line], min_possessions: Int) -> List<Player> {
+  // Ranking by what's printed keeps rounding noise from ordering players whose effects are equal.
+  order = season.every_player().sorted_by(player => match lines[player].printed {
+    some(points) => -points
+    none => F64.infinity()
+  })
+
+  possessions = season.possessions_by_player()
+  order.filter(player => possessions[player] >= min_possessions)
+}
+
+// `with_noun` would put commas in the count, which the report's other numbers don't have.
+fn left_out(count: Int, min_possessions: Int) -> Text {
+  if count == 0 { return "" }
+
+  noun = if count == 1 { "player" } else { "players" }
+  "Left out: {count} {noun} with fewer than {min_possessions} possessions.\n"
+}
+
+expect left_out(1200, 1500) == "Left out: 1200 players with fewer than 1500 possessions.\n"
 
 fn single_ranking(season: Season, model: Model) -> Ranking {
   appearances = season.appearances()

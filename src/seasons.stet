@@ -84,6 +84,19 @@ pub fn Season.appearances(self) -> List<Int> {
   counts
 }
 
+// Returns the number of possessions that each player was on court for, at either end.
+pub fn Season.possessions_by_player(self) -> List<Int> {
+  var counts = List.filled(@players.size, 0)
+  for game in @games {
+    for possession in game.possessions {
+      for effect in possession.offense { counts[@roles[effect].player] += 1 }
+      for effect in possession.defense { counts[@roles[effect].player] += 1 }
+    }
+  }
+
+  counts
+}
+
 pub type Problem =
   | invalid_csv(csv.ErrorKind)
   | missing_column(Text)
