@@ -494,6 +494,17 @@ test "10,001 players are refused, and 10,000 aren't" with scenarios {
   })
 }
 
+test "those who would be left out count toward the limit on players" with scenarios {
+  input = csv_of(List.filled_by(5001, at => "g{at % 2},a-{at},b-{at},2"))
+  with_tool(() => {
+    for (flag, limit) in [("", 10_000), (" --split", 5000)] {
+      expect run_command("- --penalties 1 --min-possessions 2{flag}", input: input) == failed(
+        "the input has 10002 players, but at most {limit} can be fitted (spaces separate players)"
+      )
+    }
+  })
+}
+
 test "a wrong option is refused by name" with scenarios {
   with_tool(() => {
     for list in ["0", "-1", "1,,2", "nan", "inf", "1e999", "1e-999", "1 --penalties 2"] {
@@ -1268,5 +1279,28 @@ test "a minimum that isn't a whole number, 0 or more, is a wrong option" with sc
     }
 
     expect run_command("--help").stdout.contains("\n  --min-possessions N  leave out ")
+  })
+}
+
+// Other tests check the report without the option. Each minimum here is on one side or the other of
+// a drawn player's count.
+test "a minimum drops just the lines of those below it, and counts them" (seed: Int)
+    with scenarios {
+  lines = each(League.all).rows(seed)
+  flag: Str = each("", " --split")
+  rows = plain.rows_of(lines)
+  players = plain.players_in(rows)
+  var rng = random.new(seed)
+  drawn = plain.possessions_of(players[rng.below(players.size)], rows)
+  command = "- --penalties 1,10 --folds 2 --seed {seed}{flag}"
+  with_tool(() => {
+    whole = run_command(command, input: csv_of(lines))
+    for minimum in [0, drawn, drawn + 1] {
+      ran = run_command("{command} --min-possessions {minimum}", input: csv_of(lines))
+      below = players.filter(player => plain.possessions_of(player, rows) < minimum)
+      if below.is_empty() { expect ran == whole }
+      expect ran.exit_code == 0
+      read_back.expect_left_out(ran.stdout, whole.stdout, below, minimum)
+    }
   })
 }

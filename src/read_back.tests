@@ -278,3 +278,19 @@ fn expect_effects(
     expect cells[3..].join(" ") == marks.join(", ")
   }
 }
+
+// The report is the whole one less these players' lines in the ranking, whose columns may narrow.
+pub fn expect_left_out(report: Str, whole: Str, players: [Text], minimum: Int) {
+  (above, some(ranking)) = report.cut_text("\nplayer ") else panic("no ranking: {report}")
+  (whole_above, some(whole_ranking)) = whole.cut_text("\nplayer ") else panic("no ranking: {whole}")
+  expect above == whole_above
+
+  entries = whole_ranking.lines().map(line => words(line))
+  var expected = entries.filter(cells => not players.has(cells[0]))
+  if not players.is_empty() {
+    count = "{players.size} player{if players.size > 1 { "s" } else { "" }}"
+    expected.push(words("Left out: {count} with fewer than {minimum} possessions."))
+  }
+
+  expect ranking.lines().map(line => words(line)) == expected
+}

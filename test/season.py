@@ -120,6 +120,16 @@ for penalty, text in [("600", report), (smallest, report_on(rows, smallest))]:
         assert Decimal(effect) == round(100 * weights[at], 2), (penalty, player, effect, weights[at])
         assert int(count) == gram[at][at], (player, count)
 
+# A minimum drops the lines of the players below it, and nothing else.
+counts = {player: gram[at][at] for at, player in enumerate(players)}
+minimum = sorted(counts.values())[134]
+kept = [line.split() for line in effects[2:] if counts[line.split()[0]] >= minimum]
+above, ranking = report_on(rows, "1,600,100000", "--min-possessions", str(minimum)).rsplit("\n\n", 1)
+*ranked, last = ranking.splitlines()[2:]
+assert above == report.rsplit("\n\n", 1)[0], above
+assert [line.split() for line in ranked] == kept, ranked
+assert last == f"Left out: {len(players) - len(kept)} players with fewer than {minimum} possessions.", last
+
 # With --split, each end has a pool and its own groups. At the smallest penalty, shared effects and
 # the pools' levels are only right if the penalty settled them: each end's effects add up to zero.
 split_smallest = f"{max(gram[at][at] for at in range(len(players))) // 2}e-11"
