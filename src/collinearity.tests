@@ -172,6 +172,20 @@ test "a group of effects that's mostly comparable has the groups inside it named
     == ["linked abcdepqr", "linked pqr", "pool ABCDEF"]
 }
 
+// No two of a to f can be compared alone, but the three pairs can, and they're six of the nine.
+test "effects that are always on court together count toward a group's comparable half" {
+  pairs: List<Text> = ["a b", "c d", "e f", "p q", "p r"]
+  matchups = pairs.flat_map(pair => "uvwxyz".char_list().map(defender => "{pair},{defender}"))
+  expect described(matchups, :split) == [
+    "together ab/",
+    "together cd/",
+    "together ef/",
+    "linked abcdefpqr",
+    "linked pqr",
+    "pool UVWXYZ",
+  ]
+}
+
 // The model below works on X itself, and knows nothing but how to find a rank.
 fn column(season: Season, player: Player) -> List<Int> {
   possessions = season.games.flat_map(game => game.possessions)
