@@ -158,7 +158,21 @@ data Line { printed: F64?, cells: List<Text> }
 // `lines` has one for each player.
 data Ranking { titles: List<Text>, lines: List<Line> }
 
+spec fn count_below(season: Season, minimum: Int) -> Int {
+  range_list(0, season.players.size).count(player => season.times_on_court(player) < minimum)
+}
+
 pub fn effects(season: Season, model: Model, findings: Findings, min_possessions: Int) -> Text {
+  // The last line is given the number of players below the minimum, and the table has its titles
+  // and a row for each of the rest.
+  claim before left_out(count, minimum) {
+    minimum == min_possessions and count == count_below(season, minimum)
+  }
+
+  claim before unicode.format_table(table, _) {
+    table.size - 1 + count_below(season, min_possessions) == season.players.size
+  }
+
   Ranking { titles, lines } = match season.rating {
     :single => single_ranking(season, model)
     :split => split_ranking(season, model)
@@ -183,13 +197,28 @@ pub fn effects(season: Season, model: Model, findings: Findings, min_possessions
 
 // Returns the players who have enough possessions, best first.
 fn rank(season: Season, lines: [Line], min_possessions: Int) -> List<Player> {
+  // Everyone with enough possessions is ranked once, and nobody else is.
+  claim every player in 0..season.players.size {
+    result.count_of(player) == Int(season.times_on_court(player) >= min_possessions)
+  }
+
+  // Those who are ranked and those who have too few are all the players.
+  claim result.size + count_below(season, min_possessions) == season.players.size
+
   // Ranking by what's printed keeps rounding noise from ordering players whose effects are equal.
   order = season.every_player().sorted_by(player => match lines[player].printed {
     some(points) => -points
     none => F64.infinity()
   })
 
+  prove every player in 0..season.players.size { order.count_of(player) == 1 }
   possessions = season.possessions_by_player()
+  prove is_permutation(order, range_list(0, season.players.size))
+  prove order.count(player => season.times_on_court(player) < min_possessions)
+    == count_below(season, min_possessions)
+  prove order.count(player => possessions[player] >= min_possessions)
+      + order.count(player => season.times_on_court(player) < min_possessions)
+    == order.size
   order.filter(player => possessions[player] >= min_possessions)
 }
 

@@ -84,8 +84,22 @@ pub fn Season.appearances(self) -> List<Int> {
   counts
 }
 
+// How often the player's effects are on court, over both sides of every possession.
+pub spec fn Season.times_on_court(self, player: Player) -> Int {
+  @games.sum(game => game.possessions.sum(possession => {
+    @count_in(possession.offense, player) + @count_in(possession.defense, player)
+  }))
+}
+
+spec fn Season.count_in(self, side: [Effect], player: Player) -> Int {
+  side.count(effect => @roles.get(effect) is some(role) and role.player == player)
+}
+
 // Returns the number of possessions that each player was on court for, at either end.
 pub fn Season.possessions_by_player(self) -> List<Int> {
+  claim result.size == @players.size
+  claim every player, count in result { count == @times_on_court(player) }
+
   var counts = List.filled(@players.size, 0)
   for game in @games {
     for possession in game.possessions {
