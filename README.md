@@ -9,7 +9,7 @@ holding out whole games, and names the players that the data can't tell apart.
 `--penalties` lists your candidates. `--seed` (default 0) shuffles the games into `--folds` groups
 (default 5, or one for each game if there are fewer). A file named `-` is standard input. The exit
 code is 1 if the input can't be analyzed, and 2 for a wrong option. `--split` rates offense and
-defense separately.
+defense separately, and `--min-possessions` leaves out players who barely played.
 
 ## Input
 A CSV file with a row for each possession. Spaces separate the player IDs, and the margin is the
@@ -91,6 +91,19 @@ comes last.
 
 Two effects at one end that are in no group can be compared, unless a pool has one and not the other.
 
+## Leaving out players who barely played
+    tmp/impact examples/scrimmages.csv --penalties 30 --min-possessions 50
+
+`--min-possessions N` leaves out of the ranking everyone who was on court for fewer than N possessions.
+Offense and defense count together, with or without `--split`. N is a whole number, 0 or more, and is 0
+by default. If anyone is left out, the report ends by saying how many:
+
+    Left out: 2 players with fewer than 50 possessions.
+
+They still count in the fit, the choice of penalty, the first line's totals and the limit on players,
+so the others keep their numbers and their order. **The groups and pools still name them.** Here p04 and
+p05 are left out, but group 2 is still `p03 p04 p05`, since the data can't tell p03's effect from theirs.
+
 ## How sure it is
 **Proved,** for every input that's accepted. That valid input is accepted is only tested.
 - *Rows become games.* The rows with one game ID become one game, which has a possession for each of
@@ -113,6 +126,10 @@ Two effects at one end that are in no group can be compared, unless a pool has o
   fold's margins and adding up its errors is only tested.
 - *With `--split`, every effect that's found to be collinear is put in a group or a pool.* Finding
   them is only tested, and so is which effects can be compared.
+- *Everyone with enough possessions is ranked, once, and no other player is.* A player's count is the
+  times that they're on either side of a possession. The count that's passed to the last line is of those
+  below the minimum, and with the ranking's rows it adds up to the season's players. What each row and
+  that line say is only tested, and so is refusing a row that lists a player twice.
 
 It's also proved that the call that prints the report is made only after the whole analysis has
 succeeded, and that a run that fails calls for an error message. Its words and exit code are only tested.
@@ -134,6 +151,8 @@ options, or the report.
   With `--split`, its groups, pools and counts are checked, and that net is about twice the single effect.
 - Without `--split`, a possession among other players doesn't hide a group, in a pool where most are
   in no group.
+- With `--min-possessions`, a drawn season's report is the one without it, less the lines of those who
+  are left out, plus their count. So the others keep their numbers, marks and order.
 - The order of the rows and the number of cores don't change the report.
 
 ## Size

@@ -1269,6 +1269,16 @@ test "a player who's left out of the ranking is still named in their group or po
   })
 }
 
+test "the README's example, with a minimum" with scenarios {
+  with_tool(() => {
+    input = scrimmages.utf8_lossy()
+    text = run_command("- --penalties 30 --min-possessions 50", input: input).stdout
+    expect text.contains("\ngroup 2: p03 p04 p05\n")
+    expect not text.contains("\np04 ") and not text.contains("\np05 ")
+    expect text.ends_with("\nLeft out: 2 players with fewer than 50 possessions.\n")
+  })
+}
+
 test "a minimum that isn't a whole number, 0 or more, is a wrong option" with scenarios {
   input = csv_of(["g1,a b,c d,2", "g2,a c,b d,0"])
   with_tool(() => {
