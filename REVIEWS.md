@@ -1,0 +1,55 @@
+# Reviews
+
+## 2027-01-06, at f121f71
+**No bug found.**
+
+### What was tried
+- 2,000 drawn seasons, with and without `--split`, against a model written for this review. They had
+  inseparable pairs, fixed lineups, players who never rest, teams that never meet and short-handed
+  newcomers. Errors (with a fold for each game), the chosen penalty, effects, counts, order, group marks
+  and equations agreed, and rules 4 and 7 of NOTES.md held. Each was run again with shuffled rows and
+  `--min-possessions` at, or just above, a player's count.
+- 1,000 tiny files against exact fractions, about half of them with tied candidates.
+- Odd input: quotes, byte-order marks, line endings, repeated columns, short and long rows, one file
+  after another, Unicode IDs, and the edges of the margin and of each option. Also a link, a named pipe,
+  a full disk, and the report piped back in.
+- Size, on four cores. 10,000 players, with one candidate and two folds, took 12 minutes and 2.6 GB, and
+  10,001 were refused at once. 3,068 players with `--split` and one candidate took 4 minutes. A season
+  with 1,230 folds took 37 s. A fit at the limit of 5,000 with `--split` wasn't run.
+
+### For the owner to decide
+These look deliberate or are known gaps, but each could hurt a user. The likeliest come first. "The
+example" is examples/scrimmages.csv.
+
+1. **With `--split`, the sentence above the pools can be untrue.** The example's report says "Adding the
+   same amount to everyone in a pool fits as well". But one, three or five of pool 1's players are on
+   offense in a possession, so that holds only if effects among p01 to p05 move too, and no group is
+   shown as tied to the pool. The advice to compare within a pool is still right. Your ticket's case
+   has this wording. Should it mention the groups?
+2. **Players who are left out are still named.** With `--min-possessions 50`, the example leaves out
+   p04 and p05, but prints `group 2: p03 p04 p05`. This is the open question in NOTES.md.
+3. **Lineups in single quotes make false players,** as brackets once did. With each lineup written as
+   `'p01 p02 p08 p11 p14'`, the example has 25 players in place of 14, with no warning. An ID can also
+   hold U+2800, a Braille cell that's drawn blank. Should these be refused too?
+4. **A game that's in the file twice isn't noticed.** Repeat the example's rows with `G1` for `g1`, and
+   so on, and a game can be predicted from its own copy. With the README's options, the best error
+   falls from 1.210314 to 1.132130. Repeated under the same IDs, every count doubles. Should it warn?
+5. **Two stray quotes in an ignored column swallow the rows between them.** Give the example a `note`
+   column, with `"big stop` on line 3 and `he is 6-8"` on line 60. That's valid CSV for one long note,
+   so the report has 4 games and 39 possessions in place of 6 and 96, with no warning. Should a cell
+   with a line break be refused?
+6. **A file that's cut inside its last lineup is accepted,** if that's the last column. Order the
+   example's columns as `game,margin,offense,defense` and drop its last 6 bytes, and it gains a player
+   `p1` and a group. Should uneven sides, or a last line with no line ending, get a warning?
+7. **Few lineups are slow.** With `--split` and one candidate, about 1,200 players in 800 games took
+   77 s with one matchup a game, and 6 s with twenty. README.md warns of this.
+
+The README's warning about ties at margins near a million is right (1 of 485 ties was broken), but no
+real possession has such a margin.
+
+### What's called proved
+README.md said that with `--split`, every effect that's found to be collinear is proved to be in a group
+or a pool. The claim covers only the last step, and would still hold if that step were skipped or given
+the wrong effects. The README now says which part is proved. It also says that a crash is outside the
+proof that a failure gets a message, and that printing the `Left out:` line is only tested. The other
+rules match their claims, and are only reworded.
