@@ -105,41 +105,41 @@ so the others keep their numbers and their order. **The groups and pools still n
 p05 are left out, but group 2 is still `p03 p04 p05`, since the data can't tell p03's effect from theirs.
 
 ## How sure it is
-**Proved,** for every input that's accepted. That valid input is accepted is only tested.
-- *Rows become games.* The rows with one game ID become one game, which has a possession for each of
-  them, with its margin, and no others. Every row has a game ID, and a number for its margin. Reading
-  each row's players is only tested, and so is refusing an ID with a bracket or an invisible character.
-- *Splitting loses nothing.* With `--split`, each possession keeps its game and margin, and has just its
-  offense's offense effects and its defense's defense effects. That a player has one effect for each
-  end they played, and no others, is only tested.
-- *At most 10,000 players, or 5,000 with `--split`.* No season that's read has more, and a refusal for
-  too many gives a count above that. Counting the file's players is only tested.
-- *No game is split.* Every game is held out in exactly one fold and fitted in all the others. No
-  fold has one game ID on both sides, or an empty side.
-- *A fit reads only its own games.* It's given the penalty and sums, which are exactly the totals of
-  those games' possessions. The final fit is to every game, at the chosen penalty, or with `--split`,
-  each effect at its own end's. Solving for the effects is in floats, and isn't proved.
-- *The penalty is your best candidate.* Each candidate is scored once, and nothing else is. Its score
-  comes from every fold, as predicted by a fit to the others at that penalty. The chosen penalty is
-  the largest candidate whose score is within a part in 10^12 of the least. With `--split`, all of
-  that holds of the ordered pairs, where larger goes by offense and then by defense. Predicting a
-  fold's margins and adding up its errors is only tested.
-- *With `--split`, every effect that's found to be collinear is put in a group or a pool.* Finding
-  them is only tested, and so is which effects can be compared.
-- *Everyone with enough possessions is ranked, once, and no other player is.* A player's count is the
-  times that they're on either side of a possession. The count that's passed to the last line is of those
-  below the minimum, and with the ranking's rows it adds up to the season's players. What each row and
-  that line say is only tested, and so is refusing a row that lists a player twice.
+**Proved,** for every input that's accepted. The proofs stop short of both ends of the command. It's only
+tested that valid input is accepted, that your file and options reach these steps unchanged, and that
+the report and the error messages are printed correctly.
+- *No row is lost.* Every row has a game ID and a whole number for its margin, and becomes one
+  possession of that game, with that margin. There are no other possessions. Reading a row's players is
+  only tested, and so is refusing a bad ID or a player who's listed twice.
+- *`--split` loses nothing.* Each possession keeps its game, its margin and its players, and each player
+  gets the effect for the end that they're playing. That a player has just one effect for each end they
+  played, and no others, is only tested.
+- *At most 10,000 players, or 5,000 with `--split`.* No accepted season has more, and a refusal for too
+  many gives a count above the limit. Counting the file's players is only tested.
+- *No game is split between fitting and validation.* Every game is held out in exactly one fold, and
+  fitted in all the others. Every fold has at least one game to fit and one to predict.
+- *A fit sees only its own games.* It's given exactly the totals of those games' possessions. The final
+  fit uses every game, at the chosen penalty, or with `--split`, at each end's own. Solving for the
+  effects isn't proved.
+- *The penalty is your best candidate.* Each candidate is scored once, on every fold, by a fit to the
+  other folds at that penalty. The least error wins, and a tie (within a part in 10^12) goes to the
+  larger penalty. With `--split`, the same holds of every ordered pair, and a tie goes by offense and
+  then by defense. Predicting a fold's margins and adding up its errors is only tested.
+- *Everyone with enough possessions is ranked, once, and no other player is.* Offense and defense count
+  together. The number ranked plus the number left out is the number of players. The names, numbers and
+  order of the printed rows are only tested, and so is printing the `Left out:` line.
+- *A refused file gets a reason, and no report.* The report is printed only after the whole analysis has
+  succeeded, and any other run ends with a message, unless it crashes, as it may if memory runs out.
+  The exit code is only tested.
 
-It's also proved that the call that prints the report is made only after the whole analysis has
-succeeded, and that a run that fails calls for an error message. Its words and exit code are only tested.
+*That every collinear player is named* in a group or a pool is **tested, and not proved,** apart from
+the last step with `--split`: given a list of collinear effects, that step leaves none of them unnamed.
 
 **Checked on every run.** Collinearity is decided in integers, with no tolerance, and each equation
 is checked against the appearance counts before it's used. Each fit is put back into its equations
 and corrected, until a correction is below 1e-12 of its largest number, or of one point.
 
-**Only tested.** The proofs cover the parts above, and not the command that passes them your file and
-options, or the report.
+**Only tested.**
 - Drawn seasons are run through the command: small ones, five a side with up to 32 players, and
   leagues with short-handed newcomers. Each printed count, error, effect, mark, group, pool and equation
   is checked against a plain model of the rows, which fits in exact fractions. That includes that no
