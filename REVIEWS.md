@@ -53,3 +53,53 @@ or a pool. The claim covers only the last step, and would still hold if that ste
 the wrong effects. The README now says which part is proved. It also says that a crash is outside the
 proof that a failure gets a message, and that printing the `Left out:` line is only tested. The other
 rules match their claims, and are only reworded.
+
+## 2027-01-06, a second review, at 8565129
+**No bug found.** This review looked where the one above didn't.
+
+### What was tried
+- Folds of several games. Six games of unequal length were run with 2 to 5 folds and 600 seeds, including
+  the least and the greatest. The errors always matched an even deal of whole games, worked in exact
+  fractions. The deal was the same with `--split`, and every possible deal came up, about equally often.
+- 1,500 drawn seasons, with and without `--split`, against exact fractions. They had fixed positions,
+  mixed teams with a quota, players who always oppose each other, and up to three leagues. Rules 4 and 7
+  of NOTES.md held, and each group's number of equations and the split pools were right. Whether each
+  pool can really rise alone led to point 8.
+- 196 files with an effect exactly halfway between two printed values. Inseparable teammates always got
+  the same number.
+- Size, on four cores, with one candidate. A college season of 400 teams, at the limit of 5,000 players,
+  took 61 s. With `--split` and two folds it took 7 minutes and 2.7 GB, and those ranked and left out
+  added up to 5,000. An opening round with 2,997 players took 9 s. The example, padded to 4.4 GB by an
+  ignored column, gave the same report.
+- A file replaced during the run, a folder, a name that isn't UTF-8, closed input and output, UTF-16,
+  wide characters in the ranking, and the line numbers of errors after blank lines and multi-line cells.
+
+### For the owner to decide
+Points 1 to 7 are still open. These too look deliberate or are known gaps, but could hurt a user.
+
+8. **Mentioning the groups wouldn't settle point 1.** Take two teams of six, with every five playing every
+   five at both ends. `--split` finds four pools and no groups, and says "Adding the same amount to
+   everyone in a pool fits as well". That's true of none of the four alone: another pool has to move
+   too, such as the other team's defense. The advice to compare within a pool is still right. Should
+   the sentence say only that?
+9. **Lineups joined by hyphens are rated as players.** Write the example's lineups as
+   `p01-p02-p08-p11-p14`, and it ranks 84 "players" in place of 14, with no warning. README.md says so
+   of hyphens, and `/`, `:` and the full-width comma do the same. Should it warn if every side has just
+   one player?
+10. **One possession removes a pair's warning.** Add `g1,p01 p09 p08 p11 p14,p03 p04 p06 p07 p13,2` to
+    the example. With `--penalties 30`, p01 has +12.62 and p02 +11.30, and neither is marked, though they
+    shared 76 of 77 possessions. That follows rule 4, but one mistyped ID is enough to cause it. Should
+    pairs who are almost never apart be named?
+11. **A game that's spelled two ways can be split between folds.** Change `g1` to `G1` on the example's
+    lines 2 to 9, and it has 7 games in place of 6. Commenting those lines out with `#` does the same,
+    and they still count. Should IDs that differ only in case, or that begin with `#`, be refused?
+12. **A large group can hide three inseparable players.** Take five positions with six players each, and
+    two of each position on court, on either side. Let `[pg1] = [c1] + [c2]` in all 2,000 possessions.
+    The report names those three, but with `--split` it gives only a group of 24 effects, "tied by 4
+    exact equations". README.md warns of this. Should a large group's short equations be printed?
+13. **A comma for thousands changes the candidates.** `--penalties 1,500,2,500` scores 1, 2 and 500,
+    which the report's table does show. `1,000` is refused. Should the help warn of this?
+
+More on point 7: about 2,000 players in 1,400 random matchups took 162 s, against 4 s in 4,000 matchups.
+But a three-a-side league with a few regulars and many occasional players was quick (1,469 players in
+1,400 matchups took 1 s), so a real file may seldom be this slow.
