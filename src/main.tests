@@ -888,6 +888,120 @@ test "a series between two teams has four pools" with scenarios {
   })
 }
 
+test "no pool of a series is said to be free to rise alone" with scenarios {
+  rows = """
+    g1,a b c d e,u v w x y,3
+    g1,u v w x y,a b c d e,3
+    g2,a b c d e,u v w x z,3
+    g2,u v w x z,a b c d e,1
+    g3,a b c d e,u v w y z,2
+    g3,u v w y z,a b c d e,1
+    g1,a b c d e,u v x y z,0
+    g1,u v x y z,a b c d e,1
+    g2,a b c d e,u w x y z,3
+    g2,u w x y z,a b c d e,2
+    g3,a b c d e,v w x y z,3
+    g3,v w x y z,a b c d e,0
+    g1,a b c d f,u v w x y,3
+    g1,u v w x y,a b c d f,0
+    g2,a b c d f,u v w x z,2
+    g2,u v w x z,a b c d f,1
+    g3,a b c d f,u v w y z,2
+    g3,u v w y z,a b c d f,3
+    g1,a b c d f,u v x y z,2
+    g1,u v x y z,a b c d f,2
+    g2,a b c d f,u w x y z,0
+    g2,u w x y z,a b c d f,2
+    g3,a b c d f,v w x y z,3
+    g3,v w x y z,a b c d f,0
+    g1,a b c e f,u v w x y,0
+    g1,u v w x y,a b c e f,2
+    g2,a b c e f,u v w x z,1
+    g2,u v w x z,a b c e f,2
+    g3,a b c e f,u v w y z,2
+    g3,u v w y z,a b c e f,1
+    g1,a b c e f,u v x y z,1
+    g1,u v x y z,a b c e f,0
+    g2,a b c e f,u w x y z,2
+    g2,u w x y z,a b c e f,3
+    g3,a b c e f,v w x y z,0
+    g3,v w x y z,a b c e f,1
+    g1,a b d e f,u v w x y,0
+    g1,u v w x y,a b d e f,1
+    g2,a b d e f,u v w x z,3
+    g2,u v w x z,a b d e f,3
+    g3,a b d e f,u v w y z,1
+    g3,u v w y z,a b d e f,1
+    g1,a b d e f,u v x y z,0
+    g1,u v x y z,a b d e f,3
+    g2,a b d e f,u w x y z,3
+    g2,u w x y z,a b d e f,2
+    g3,a b d e f,v w x y z,0
+    g3,v w x y z,a b d e f,2
+    g1,a c d e f,u v w x y,3
+    g1,u v w x y,a c d e f,2
+    g2,a c d e f,u v w x z,3
+    g2,u v w x z,a c d e f,3
+    g3,a c d e f,u v w y z,1
+    g3,u v w y z,a c d e f,0
+    g1,a c d e f,u v x y z,3
+    g1,u v x y z,a c d e f,2
+    g2,a c d e f,u w x y z,1
+    g2,u w x y z,a c d e f,1
+    g3,a c d e f,v w x y z,1
+    g3,v w x y z,a c d e f,1
+    g1,b c d e f,u v w x y,2
+    g1,u v w x y,b c d e f,0
+    g2,b c d e f,u v w x z,2
+    g2,u v w x z,b c d e f,3
+    g3,b c d e f,u v w y z,0
+    g3,u v w y z,b c d e f,1
+    g1,b c d e f,u v x y z,2
+    g1,u v x y z,b c d e f,2
+    g2,b c d e f,u w x y z,2
+    g2,u w x y z,b c d e f,3
+    g3,b c d e f,v w x y z,3
+    g3,v w x y z,b c d e f,2
+    """
+  expected = """
+    3 games, 72 possessions, 12 players
+
+    Validation on whole games (3 folds, seed 0)
+    offense penalty  defense penalty  mean squared error
+                 10               10            1.367938  chosen
+
+    Players the data can't tell apart
+    No groups found.
+
+    Pools whose level the data can't fix
+    The penalty, and not the data, sets each pool's level, so compare only within a pool.
+    pool 1: offense of a b c d e f
+    pool 2: offense of u v w x y z
+    pool 3: defense of a b c d e f
+    pool 4: defense of u v w x y z
+
+    Effects in points per 100 possessions (baseline 165.28)
+    player     net  offense  defense  off possessions  def possessions
+    c       +37.80   +21.51   +16.30               30               30  pool 1, pool 3
+    d       +25.30   +27.76    -2.45               30               30  pool 1, pool 3
+    u       +18.45   +21.20    -2.76               30               30  pool 2, pool 4
+    z       +12.20    +8.70    +3.49               30               30  pool 2, pool 4
+    a        +6.55    -3.49   +10.05               30               30  pool 1, pool 3
+    x        -0.30   +14.95   -15.26               30               30  pool 2, pool 4
+    y        -0.30   -22.55   +22.24               30               30  pool 2, pool 4
+    b       -12.20    -9.74    -2.45               30               30  pool 1, pool 3
+    e       -18.45    -9.74    -8.70               30               30  pool 1, pool 3
+    v       -19.05   -22.55    +3.49               30               30  pool 2, pool 4
+    w       -19.05    -3.80   -15.26               30               30  pool 2, pool 4
+    f       -30.95   -22.24    -8.70               30               30  pool 1, pool 3
+
+    """
+  with_tool(() => {
+    expect run_command("- --penalties 10 --folds 3 --split", input: csv_of([rows]))
+      == CommandResult { stdout: expected }
+  })
+}
+
 test "a tie between mirrored pairs goes to the larger offense penalty" with scenarios {
   rows = """
     g1,a b,c d,3
