@@ -11,6 +11,7 @@ pub fn expect_report(report: Str, rows: [Row], penalties: [F64], seed: Int) {
   groups = read_groups(sections[2][1..], rows)
   expect sections.size is 4 | 5
   pools = if sections.size == 5 { read_pools(sections[3][2..], rows) } else { [] }
+  if not pools.is_empty() { expect_pool_heading(sections[3][..2], pools, rows) }
   expect_levels(groups, pools, rows)
 
   members = groups.map(group => group.players)
@@ -146,6 +147,22 @@ fn value_of(sum: Str, row: Row) -> Int {
     factor = if digits.is_empty() { 1 } else { digits.to_int() else panic("not a term: {term}") }
     if player is some(id) { factor * row.sign("{id}") } else { factor }
   })
+}
+
+// The heading has to be true of every pool. If the data fixed a pool's level, then a copy of the
+// first row with that level added would add nothing to the rank.
+pub fn expect_pool_heading(lines: [Str], pools: [List<Text>], rows: [Row]) {
+  expect lines == [
+    "Pools whose level the data can't fix",
+    "The penalty, and not the data, sets each pool's level, so compare only within a pool.",
+  ]
+
+  everyone = players_in(rows)
+  for pool in pools {
+    with_level =
+      everyone.map(player => column(player, rows) + [rows[0].sign(player) + Int(pool.has(player))])
+    expect plain.rank(with_level) > rank_of(everyone, rows)
+  }
 }
 
 // Checks how each pool is described, and returns the players of each.

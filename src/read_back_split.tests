@@ -13,6 +13,7 @@ pub fn expect_report(report: Str, unsplit: [Row], penalties: [F64], seed: Int) {
   pools = pools_in(rows)
   expect sections.size == if pools.is_empty() { 4 } else { 5 }
   if not pools.is_empty() {
+    read_back.expect_pool_heading(sections[3][..2], pools, rows)
     expect sections[3][2..].join("\n") == describe(pools, players)
   }
 
