@@ -46,7 +46,7 @@ possessions. For the example, it includes:
   but the penalty decided how they share it. `[p03]` is 1 when p03 is on offense, -1 on defense and
   0 on the bench, so p03 always plays beside one of p04 and p05. One group may lie inside another.
   A large group may hold smaller relations that aren't listed.
-- A **pool** is a set of players whose effects could all rise by the same amount and fit as well.
+- A **pool** is a set of players whose common level is set by the penalty, and not by the data.
   With five a side that's true of everyone, which is harmless: effects are relative to the average
   player. But with several pools, as when two leagues never meet, don't compare across them.
 - A group that's **tied to the level of** a pool is collinear together with it: the pool's effects
@@ -85,7 +85,8 @@ comes last.
   otherwise 0.
 - A pool is six or more effects at one end that can all be compared with each other and with no other
   at that end, and whose level the data can't fix. An ordinary season has two, and a series between
-  two teams has four. No effect is in both a pool and a group.
+  two teams has four. A pool's level may be free to move only together with another pool's, or a
+  group's effects. No effect is in both a pool and a group.
 - A last group that's **tied to the pools' levels** has any other collinear effects. They'd have to
   move if the pools' levels did.
 

@@ -203,7 +203,7 @@ test "a short-handed newcomer is the only one of 13 who's marked" with scenarios
       tied to the level of pool 1
 
     Pools whose level the data can't fix
-    Adding the same amount to everyone in a pool fits as well, so compare only within a pool.
+    The penalty, and not the data, sets each pool's level, so compare only within a pool.
     pool 1: everyone except new
 
     Effects in points per 100 possessions (baseline 172.56)
@@ -302,7 +302,7 @@ test "a newcomer to the README's example leaves its groups named" with scenarios
       in every possession, [p03] = [p04] + [p05]
 
     Pools whose level the data can't fix
-    Adding the same amount to everyone in a pool fits as well, so compare only within a pool.
+    The penalty, and not the data, sets each pool's level, so compare only within a pool.
     pool 1: everyone except new p03 p04 p05
 
     Effects in points per 100 possessions (baseline 111.12)
@@ -362,7 +362,7 @@ test "a group's majority is numbered after the other pools" with scenarios {
       tied to the level of pool 2
 
     Pools whose level the data can't fix
-    Adding the same amount to everyone in a pool fits as well, so compare only within a pool.
+    The penalty, and not the data, sets each pool's level, so compare only within a pool.
     pool 1: o p q r s t u v w x y
     pool 2: a b c d e f g h i j k l
 
@@ -464,7 +464,7 @@ test "hyphens, capitals and a game's brackets are taken as written" with scenari
     No groups found.
 
     Pools whose level the data can't fix
-    Adding the same amount to everyone in a pool fits as well, so compare only within a pool.
+    The penalty, and not the data, sets each pool's level, so compare only within a pool.
     pool 1: everyone
 
     Effects in points per 100 possessions (baseline 145.79)
@@ -547,7 +547,7 @@ test "the README's example, split" with scenarios {
       in every possession, [p03(def)] = [p04(def)] + [p05(def)]
 
     Pools whose level the data can't fix
-    Adding the same amount to everyone in a pool fits as well, so compare only within a pool.
+    The penalty, and not the data, sets each pool's level, so compare only within a pool.
     pool 1: offense of everyone except p01 p02 p03 p04 p05
     pool 2: defense of everyone except p01 p02 p03 p04 p05
 
@@ -611,7 +611,7 @@ test "a player who lacks an end has no net, and comes last" with scenarios {
       tied to the pools' levels
 
     Pools whose level the data can't fix
-    Adding the same amount to everyone in a pool fits as well, so compare only within a pool.
+    The penalty, and not the data, sets each pool's level, so compare only within a pool.
     pool 1: offense of everyone except new x y
     pool 2: defense of everyone except new x y
 
@@ -697,7 +697,7 @@ test "each end gets its own penalty and advice" with scenarios {
     No groups found.
 
     Pools whose level the data can't fix
-    Adding the same amount to everyone in a pool fits as well, so compare only within a pool.
+    The penalty, and not the data, sets each pool's level, so compare only within a pool.
     pool 1: offense of everyone
     pool 2: defense of everyone
 
@@ -758,7 +758,7 @@ test "two players can be inseparable at one end alone" with scenarios {
       always play together
 
     Pools whose level the data can't fix
-    Adding the same amount to everyone in a pool fits as well, so compare only within a pool.
+    The penalty, and not the data, sets each pool's level, so compare only within a pool.
     pool 1: offense of everyone except a b
     pool 2: defense of everyone
 
@@ -792,7 +792,7 @@ test "without --split, one end apart is enough to tell two players apart" with s
     No groups found.
 
     Pools whose level the data can't fix
-    Adding the same amount to everyone in a pool fits as well, so compare only within a pool.
+    The penalty, and not the data, sets each pool's level, so compare only within a pool.
     pool 1: everyone
 
     Effects in points per 100 possessions (baseline 146.35)
@@ -859,7 +859,7 @@ test "a series between two teams has four pools" with scenarios {
     No groups found.
 
     Pools whose level the data can't fix
-    Adding the same amount to everyone in a pool fits as well, so compare only within a pool.
+    The penalty, and not the data, sets each pool's level, so compare only within a pool.
     pool 1: offense of everyone who isn't in another pool
     pool 2: offense of b1 b2 b3 b4 b5 b6
     pool 3: defense of everyone who isn't in another pool
@@ -1139,7 +1139,7 @@ fn expect_ranking_at(minimum: Int, ranking: Str) {
     No groups found.
 
     Pools whose level the data can't fix
-    Adding the same amount to everyone in a pool fits as well, so compare only within a pool.
+    The penalty, and not the data, sets each pool's level, so compare only within a pool.
     pool 1: everyone
 
     Effects in points per 100 possessions (baseline 136.60)
@@ -1269,7 +1269,7 @@ test "with --split, both ends count toward the minimum" with scenarios {
     No groups found.
 
     Pools whose level the data can't fix
-    Adding the same amount to everyone in a pool fits as well, so compare only within a pool.
+    The penalty, and not the data, sets each pool's level, so compare only within a pool.
     pool 1: offense of everyone
     pool 2: defense of everyone except z
 
@@ -1350,7 +1350,7 @@ test "those who stay keep their marks" with scenarios {
       always play together
 
     Pools whose level the data can't fix
-    Adding the same amount to everyone in a pool fits as well, so compare only within a pool.
+    The penalty, and not the data, sets each pool's level, so compare only within a pool.
     pool 1: everyone
 
     Effects in points per 100 possessions (baseline 156.95)

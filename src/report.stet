@@ -92,7 +92,7 @@ pub fn pools(season: Season, found: [List<Effect>]) -> Text {
   if found.is_empty() { return "" }
 
   var text = "Pools whose level the data can't fix\n"
-    + "Adding the same amount to everyone in a pool fits as well, so compare only within a pool.\n"
+    + "The penalty, and not the data, sets each pool's level, so compare only within a pool.\n"
   for at, pool in found {
     text.add("pool {at + 1}: {pool_description(season, pool, found)}\n")
   }
