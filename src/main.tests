@@ -431,6 +431,66 @@ test "an ID can't send control characters to the terminal, or pass for another" 
   })
 }
 
+test "two stray quotes in a note don't swallow the rows between them" with scenarios {
+  input = """
+    game,offense,defense,margin,note
+    g1,a b,c d,2,
+    g1,c d,a b,0,"big stop
+    g1,a c,b d,3,
+    g2,b d,a c,2,he is 6-8"
+    g2,a d,b c,0,
+
+    """
+  with_tool(() => {
+    expect run_command("- --penalties 3", input: input)
+      == failed("line 3: a cell has a line break (is there a stray quote?)")
+  })
+}
+
+test "a note can have commas and quotes" with scenarios {
+  lines: List<Text> = [
+    "note,game,margin,offense,defense",
+    `"a stop, at last",g1,0,b e,d a`,
+    `"he is 6-8""",g2,3,d a,c e`,
+    ",g1,3,d b,c e",
+    ",g2,0,b a,c d",
+    ",g1,2,b e,c d",
+    ",g2,0,c b,e a",
+    ",g1,3,c a,e d",
+    ",g2,1,a d,c b",
+    ",g1,0,d e,c a",
+    ",g2,2,c b,e d",
+  ]
+
+  expected = """
+    2 games, 10 possessions, 5 players
+
+    Validation on whole games (2 folds, seed 0)
+    penalty  mean squared error
+          3            1.970290  chosen
+
+    Players the data can't tell apart
+    No groups found.
+
+    Pools whose level the data can't fix
+    The penalty, and not the data, sets each pool's level, so compare only within a pool.
+    pool 1: everyone
+
+    Effects in points per 100 possessions (baseline 122.45)
+    player  effect  possessions
+    a       +43.11            7
+    d        +5.94            9
+    b        +4.94            7
+    c        -5.64            9
+    e       -48.35            8
+
+    """
+  with_tool(() => {
+    expect run_command("- --penalties 3 --folds 2", input: lines.join("\r\n"))
+      == CommandResult { stdout: expected }
+  })
+}
+
 test "a lineup in brackets is refused" with scenarios {
   with_tool(() => {
     expect run_command("- --penalties 1", input: csv_of(["g1,[1 2],[3 4],2", "g2,[2 1],[4 3],0"]))
