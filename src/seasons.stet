@@ -182,10 +182,20 @@ spec fn has_games_of(season: Season, table: [Record]) -> Bool {
     }
 }
 
+// No cell has a line break, so the record is all on one line of the file.
+spec fn is_one_line(record: Record) -> Bool {
+  every cell in record { not cell.has('\n') and not cell.has('\r') }
+}
+
 pub fn parse(text: Str, rating: Rating = :single) -> Season {
   // The rows with one game ID become one game, and none is lost. Their lineups are only tested.
   claim if succeeds {
     has_games_of(result, csv.table_of(csv.without_bom(text, true), ','))
+  }
+
+  // No row, nor the header, has swallowed the lines after it.
+  claim if succeeds {
+    every record in csv.table_of(csv.without_bom(text, true), ',') { is_one_line(record) }
   }
 
   claim if succeeds { result.rating == rating }

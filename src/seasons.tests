@@ -81,6 +81,24 @@ test "a damaged file is refused, or else no row is lost" (position: u8, new_byte
   expect season.games.sum(game => game.possessions.size) == 2
 }
 
+// The marks go in at every two places, in the header and in every kind of cell.
+test "in a file that's accepted, each line after the header that isn't blank is a possession" {
+  ending: Str = each("\n", "\r\n")
+  lines: List<Text> = [
+    "x,game,offense,defense,margin,y", "n,g,a,b,2,", "", ",h,b,a,0,n", ",g,a,c,1,",
+  ]
+  whole = lines.join(ending)
+  (opening, closing): (Str, Str) = each(("\"", "\""), ("\"", "\n\""), ("\"\r", "\""), ("\n", "\r"))
+  for start in 0..=whole.size {
+    for end in start..=whole.size {
+      text = "{whole[..start]}{opening}{whole[start..end]}{closing}{whole[end..]}"
+      season = parse(text) catch _ { continue }
+      filled = text.replace("\r", "\n").lines().count(line => not line.is_empty())
+      expect season.possession_count() == filled - 1
+    }
+  }
+}
+
 test "an invisible character doesn't make a second game or player" {
   row: Str = each(
     "g1\u{a0},c d,a b,0",
