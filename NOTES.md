@@ -22,11 +22,14 @@
 9. A file with more than 10,000 players, or 5,000 with `--split`, is refused before any fit is begun.
 10. Every player with at least `--min-possessions` is ranked, with the same numbers as without the option.
 11. The count of those left out, plus the number ranked, is the number of players in the file.
+12. In a file that's accepted, every line after the header that isn't blank is one possession.
 
 ## Other rules
 - The margin is that of one possession, and is a whole number. Without `--split`, a player has one
   effect, for both ends of the court.
 - Columns are found by name, in any order or case, and other columns are ignored.
+- A line feed or carriage return in any cell is refused, even in the header or an ignored column, with
+  the line where its row begins. That comes before the row's other faults, unless it isn't valid CSV.
 - Spaces around a cell are dropped. Otherwise IDs are taken as written, so `7` and `07` differ, as do
   Unicode's two spellings of `é`.
 - A game's rows needn't be adjacent. A repeated row is another possession.

@@ -113,6 +113,7 @@ pub fn Season.possessions_by_player(self) -> List<Int> {
 
 pub type Problem =
   | invalid_csv(csv.ErrorKind)
+  | line_break
   | missing_column(Text)
   | empty_cell(Text)
   | invisible_character(Char)
@@ -125,6 +126,7 @@ pub data InvalidLine { line: Size, problem: Problem }
 pub fn Problem.message(self) -> Text {
   match self {
     :invalid_csv(kind) => "{kind.message()}"
+    :line_break => "a cell has a line break (is there a stray quote?)"
     :missing_column(name) => "the header has no column named {name}"
     :empty_cell(column) => "the {column} is empty"
     :invisible_character(c) => "an ID has the invisible character U+{Int(c).hex(4).upper_ascii()}"
@@ -227,7 +229,10 @@ fn read_header(text: Str) -> csv.Reader {
     table.size > 0 and names_of(result) == table[0].map(name => name.trim().lower_ascii())
   }
 
+  claim if succeeds { table.size > 0 and is_one_line(table[0]) }
+
   var rows = csv.named_reader(text, ',')
+  if has_line_break(rows.names) { fail InvalidLine { line: rows.line, problem: :line_break } }
   rows.rename_columns(name => name.trim().lower_ascii())
   if columns.first_where(name => not rows.names.has(name)) is some(name) {
     fail InvalidLine { line: rows.line, problem: :missing_column(name) }
@@ -246,7 +251,9 @@ fn read_games(
   }
 
   claim if succeeds {
-    every record in records_left(old rows) { is_complete(record, names_of(old rows)) }
+    every record in records_left(old rows) {
+      is_complete(record, names_of(old rows)) and is_one_line(record)
+    }
   }
 
   var games = Map<Text, List<Possession>>(), is_on_court = List<Bool>()
@@ -257,9 +264,12 @@ fn read_games(
       and rows.names == (old rows).names
     invariant done + records_left(rows) == records_left(old rows)
     invariant is_gathered(games, done, names_of(old rows))
-    invariant every record in done { is_complete(record, names_of(old rows)) }
+    invariant every record in done {
+      is_complete(record, names_of(old rows)) and is_one_line(record)
+    }
 
     {
+      if has_line_break(rows.row) { fail Problem.line_break }
       game = cell(rows, "game")
       check_visible(game)
       games.get_or_insert(game, []).push(parse_possession(rows, edit numbers, edit is_on_court))
@@ -271,6 +281,13 @@ fn read_games(
   }
 
   games
+}
+
+// CSV allows one between quotes, but then two stray quotes make one cell of all the rows between.
+fn has_line_break(cells: [Text]) -> Bool {
+  claim result or is_one_line(cells.map(each => each.bytes))
+
+  cells.any(each => each.has('\n') or each.has('\r'))
 }
 
 fn cell(row: csv.Reader, column: Str) -> Str {

@@ -81,6 +81,20 @@ test "a damaged file is refused, or else no row is lost" (position: u8, new_byte
   expect season.games.sum(game => game.possessions.size) == 2
 }
 
+test "a line break in any cell is refused, with the line where its row begins" {
+  var cells: List<List<Text>> = [
+    ["game", "offense", "defense", "margin", "note"],
+    ["g1", "a b", "c d", "2", ""],
+    ["g2", "c d", "a b", "0", "fine"],
+  ]
+
+  (row, column) = (each(0..3), each(0..5))
+  line_break: Str = each("\n", "\r", "\r\n")
+  cells[row][column] = "\"{cells[row][column]}{line_break}\""
+  text = cells.map(own => "\n{own.join(",")}\n").join("")
+  expect refusal(text) == InvalidLine { line: 2 * row + 2, problem: :line_break }
+}
+
 // The marks go in at every two places, in the header and in every kind of cell.
 test "in a file that's accepted, each line after the header that isn't blank is a possession" {
   ending: Str = each("\n", "\r\n")
