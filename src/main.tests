@@ -678,6 +678,21 @@ test "games may share all of nine possessions, or all but one of ten" with scena
   })
 }
 
+test "a file is refused exactly if a game of 10 or more possessions has a copy" (seed: Int)
+    with scenarios {
+  lines = samples.copied_rows(seed)
+  flag: Str = each("", " --split")
+  with_tool(() => {
+    ran = run_command("- --penalties 1{flag}", input: csv_of(lines))
+    if plain.first_copy(plain.rows_of(lines)) is some((id, other, count)) {
+      expect ran
+        == failed("games {id} and {other} have the same {count} possessions (is one a copy?)")
+    } else {
+      expect ran.exit_code == 0
+    }
+  })
+}
+
 test "a copied game is refused after a bad row and too many players, and before too few games"
     with scenarios {
   copies = List.filled_by(20, at => "g{at % 2},a,b,2")

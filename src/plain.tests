@@ -38,6 +38,30 @@ pub fn possessions_of(player: Text, rows: [Row]) -> Int { rows.count(row => row.
 
 pub fn column(player: Text, rows: [Row]) -> List<Int> { rows.map(row => row.sign(player)) }
 
+fn Row.is_like(self, other: Row) -> Bool {
+  @margin == other.margin
+    and Set.of(@offense) == Set.of(other.offense)
+    and Set.of(@defense) == Set.of(other.defense)
+}
+
+// Returns the first game that has a copy, its first copy, and how many possessions each has.
+pub fn first_copy(rows: [Row]) -> (Text, Text, Int)? {
+  ids = Set.of(rows.map(row => row.game)).keys().sorted()
+  for id in ids {
+    for other_id in ids.filter(other => other != id) {
+      own = rows.filter(row => row.game == id)
+      others = rows.filter(row => row.game == other_id)
+      are_same = (own + others).all(row => {
+        own.count(each => each.is_like(row)) == others.count(each => each.is_like(row))
+      })
+
+      if are_same and own.size >= 10 { return (id, other_id, own.size) }
+    }
+  }
+
+  none
+}
+
 // Returns how much these columns add to the rank of a constant one, by fraction-free elimination.
 // Each entry is a minor of X, so with five a side, a product of two fits for up to 35 players.
 // A split season has more columns, but sparser ones, and an overflow would panic.

@@ -109,4 +109,33 @@ fn newcomer_rows(seed: Int) -> List<Text> {
   rows
 }
 
+// Returns the rows of 2 to 6 games, each made from one of two originals of 9 to 11 possessions,
+// with its players in a new order. Half are then changed in one possession, which may become a
+// repeat of another. The IDs are numbers, whose order as text isn't their order as numbers.
+pub fn copied_rows(seed: Int) -> List<Text> {
+  var rng = random.new(seed), rows = List<Text>()
+  players: List<Text> = ["a", "b", "c", "d"]
+  kinds = List.filled_by(4, _ => (rng.sample(players, 4), rng.below(2)))
+  originals = List.filled_by(2, _ => List.filled_by(9 + rng.below(3), _ => kinds[rng.below(4)]))
+  for id in rng.sample(List.filled_by(8, number => 5 + number), 2 + rng.below(5)) {
+    var game = copy originals[rng.below(2)]
+    match rng.below(10) {
+      0 => game[0].0.reverse()
+      1 => game[0].0[0] = "e"
+      2 => game[0].1 += 1
+      3 => game[0] = game[1]
+      4 => game.push(game[0])
+      else => {}
+    }
+
+    for (playing, margin) in game {
+      (offense, defense) = (rng.sample(playing[..2], 2), rng.sample(playing[2..], 2))
+      rows.push("{id},{offense.join(" ")},{defense.join(" ")},{margin}")
+    }
+  }
+
+  rng.shuffle(edit rows)
+  rows
+}
+
 pub fn is_close(a: F64, b: F64) -> Bool { (a - b).abs() <= 1e-9 }

@@ -53,9 +53,23 @@ pub type Season {
     every earlier in 0..later { @games[earlier].id < @games[later].id }
   }
 
+  // Nor is one a copy of another, which would let a fit see the game that it predicts.
+  claim has_no_copies(@games)
+
   claim @players.size <= if @rating is :split { 5000 } else { 10_000 }
   // Every matrix is sized by a season's effects, so this bounds them all.
   claim @roles.size <= 10_000
+
+// The games have the same 10 or more possessions, equally often.
+spec fn are_copies(a: Game, b: Game) -> Bool {
+  a.possessions.size >= 10 and is_permutation(a.possessions, b.possessions)
+}
+
+spec fn has_no_copies(games: [Game]) -> Bool {
+  every later in 0..games.size {
+    every earlier in 0..later { not are_copies(games[earlier], games[later]) }
+  }
+}
 
 pub fn Season.every_game(self) -> List<Int> {
   claim result == range_list(0, @games.size)
