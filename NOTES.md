@@ -23,6 +23,7 @@
 10. Every player with at least `--min-possessions` is ranked, with the same numbers as without the option.
 11. The count of those left out, plus the number ranked, is the number of players in the file.
 12. In a file that's accepted, every line after the header that isn't blank is one possession.
+13. No accepted file has two games with the same 10 or more possessions.
 
 ## Other rules
 - The margin is that of one possession, and is a whole number. Without `--split`, a player has one
@@ -36,7 +37,9 @@
 - Each side has one or more players, and the sides may differ in size. No player is in a row twice.
 - No ID can contain an invisible character, such as a no-break or zero-width space, a control
   character or a direction mark. A game's ID may have plain spaces inside it.
-- A bad row is reported before too many players, and too many players before too few games.
+- Two games are copies if they have the same offense, defense and margin equally often, in any order
+  of rows or players. The refusal names the first game that has a copy and its first copy, by ID as text.
+- A bad row is reported first, then too many players, then a copied game, and then too few games.
 - There must be at least two games, and at least as many games as `--folds`.
 - Penalties are positive, and a repeated one counts once. One below 1e-11 times the busiest player's
   possessions stops the run even if it would lose, since rounding would decide the effects. So does

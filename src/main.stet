@@ -91,6 +91,9 @@ fn main() -> u8 {
       seasons.TooManyPlayers(e) =>
         "the input has {e.found} players, but at most {e.rating.max_players} can be fitted"
           + " (spaces separate players)"
+      seasons.CopiedGame(e) =>
+        "games {e.id} and {e.copy_id} have the same {e.possession_count} possessions"
+          + " (is one a copy?)"
       TooFewGames(e) =>
         "{e.needed} folds need at least {e.needed} games, but the input has {e.found}"
       ridge.PenaltyTooSmall(e) => "the penalty {e.penalty} is too small to fit this data accurately"

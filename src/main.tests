@@ -110,10 +110,11 @@ test "a tie goes to the larger penalty, wherever the error's last bits fall" wit
   with_tool(() => expect_true_report(lines, [1.0, 10.0, 100.0], 0))
 }
 
-// Plays the matchups, such as "a b,c d", in each of two games, beside five well-mixed players.
+// Plays the matchups, such as "a b,c d", in each of two games, beside five well-mixed players. The
+// margins cancel out, so every effect is zero, but neither game is a copy of the other.
 fn report_on(matchups: [Text], options: Str = "") -> Text {
   mixed: List<Text> = ["v w,x y", "v x,w y", "v y,w x", "v z,x y", "x y,v w"]
-  rows = (mixed + matchups).map(matchup => "g1,{matchup},0\ng2,{matchup},0")
+  rows = (mixed + matchups).map(matchup => "g1,{matchup},1\ng2,{matchup},-1")
   run_command("- --penalties 1 {options}".trim(), input: csv_of(rows)).stdout
 }
 

@@ -153,6 +153,11 @@ pub fn Problem.message(self) -> Text {
 pub type TooManyPlayers { pub readonly found: Size, pub readonly rating: Rating }
   claim @found > if @rating is :split { 5000 } else { 10_000 }
 
+pub data CopiedGame { id: Text, copy_id: Text, possession_count: Size }
+
+// Shorter games could be the same by chance.
+const min_possessions_in_copy = 10
+
 const columns: List<Text> = ["game", "offense", "defense", "margin"]
 
 // If an ID could hold these, a lineup written as a;b;c would silently count as one player, and one
@@ -361,20 +366,29 @@ fn check_visible(id: Str) {
   }
 }
 
+spec fn is_in_order(possessions: [Possession]) -> Bool {
+  possessions.sorted((a, b) => a < b)
+    and every each in possessions { each.offense.is_sorted() and each.defense.is_sorted() }
+}
+
 spec fn margins(possessions: [Possession]) -> List<Int> { possessions.map(each => each.margin) }
 
 // The possessions come in with players numbered by their position in `ids`. Each player gets one
 // effect, which has the same number as they do.
 fn sorted_season(ids: [Text], take by_game: Map<Text, List<Possession>>) -> Season {
   proved require ids.size <= Rating.single.max_players
-  claim result.rating is :single and result.players.size == ids.size
-  claim every id, _ in old by_game {
-    any game in result.games { game.id == id }
+  claim if succeeds { result.rating is :single and result.players.size == ids.size }
+  claim if succeeds {
+    every id, _ in old by_game {
+      any game in result.games { game.id == id }
+    }
   }
 
-  claim every game in result.games {
-    (old by_game).get(game.id) is some(given)
-      and is_permutation(margins(game.possessions), margins(given))
+  claim if succeeds {
+    every game in result.games {
+      (old by_game).get(game.id) is some(given)
+        and is_permutation(margins(game.possessions), margins(given))
+    }
   }
 
   players = ids.sorted()
@@ -383,6 +397,7 @@ fn sorted_season(ids: [Text], take by_game: Map<Text, List<Possession>>) -> Seas
   var games = List<Game>()
   for at, id in game_ids {
     invariant games.size == at and every i in 0..at { games[i].id == game_ids[i] }
+    invariant every game in games { is_in_order(game.possessions) }
     invariant every i in at..game_ids.size {
       by_game.get(game_ids[i]) == (old by_game).get(game_ids[i])
     }
@@ -391,8 +406,41 @@ fn sorted_season(ids: [Text], take by_game: Map<Text, List<Possession>>) -> Seas
     games.push(Game { id, possessions: sorted_possessions(possessions, renumbered) })
   }
 
+  if first_copy(games) is some(found) { fail found }
+
   roles = List.filled_by(players.size, player => Role { player, end: :both })
   Season { rating: :single, players, roles, games }
+}
+
+// Finds the first game that has a copy, and its first copy. Since rows and lineups are sorted,
+// their order in the file can't hide one.
+fn first_copy(games: [Game]) -> CopiedGame? {
+  proved require every game in games { is_in_order(game.possessions) }
+  claim if result is none { has_no_copies(games) }
+
+  proof sorted_copies_are_equal(games)
+  var next_with = Map<[Possession], Int>(), found: CopiedGame? = none
+  for at, game in reverse games {
+    invariant every later in at..games.size {
+      games[later].possessions.size < 10 or next_with.has(games[later].possessions)
+    }
+
+    invariant if found is none {
+      every later in at..games.size {
+        every earlier in at..later { not are_copies(games[earlier], games[later]) }
+      }
+    }
+
+    possession_count = game.possessions.size
+    if possession_count < min_possessions_in_copy { continue }
+    if next_with.get(game.possessions) is some(next) {
+      found = CopiedGame { id: game.id, copy_id: games[next].id, possession_count }
+    }
+
+    next_with[game.possessions] = at
+  }
+
+  found
 }
 
 fn sorted_keys(by_game: Map<Text, List<Possession>>) -> List<Text> {
@@ -409,12 +457,14 @@ fn sorted_possessions(
   renumbered: [Player],
 ) -> List<Possession> {
   claim is_permutation(margins(result), margins(old possessions))
+  claim is_in_order(result)
 
   for edit possession in possessions {
     possession.offense = possession.offense.map(player => renumbered[player]).sorted()
     possession.defense = possession.defense.map(player => renumbered[player]).sorted()
   }
 
+  proof can_be_sorted(possessions)
   possessions.sort()
   possessions
 }
@@ -467,6 +517,7 @@ fn split_by_end(season: Season) -> Season {
     }),
   })
 
+  proof no_new_copies(season.games, games, roles)
   Season { rating: :split, players: season.players, roles, games }
 }
 

@@ -1,6 +1,7 @@
-// Describes a reader that's partway through the file, for the proof of `parse`.
+// For the proof of `parse`.
 part of seasons
 
+// These describe a reader that's partway through the file.
 spec fn names_of(rows: csv.Reader) -> List<List<u8>> { rows.names.map(name => name.bytes) }
 
 spec fn record_of(row: csv.Reader) -> Record { row.row.map(cell => cell.bytes) }
@@ -20,4 +21,95 @@ spec fn is_gathered(
     and every id: Text {
       margins(games.get(id) else []) == margins_in(records, names, id)
     }
+}
+
+// Possessions have just one sorted order, so `==` finds every copy of a sorted game.
+proof fn sorted_copies_are_equal(games: [Game]) {
+  require every game in games { is_in_order(game.possessions) }
+  claim every a in games {
+    every b in games {
+      if are_copies(a, b) { a.possessions == b.possessions }
+    }
+  }
+
+  prove every a in games {
+    every b in games {
+      if are_copies(a, b) { a.possessions == b.possessions }
+    }
+  } by {
+    one_order(a.possessions, b.possessions)
+  }
+}
+
+proof fn one_order(a: [Possession], b: [Possession]) {
+  require a.sorted((x, y) => x < y), b.sorted((x, y) => x < y)
+  claim if is_permutation(a, b) { a == b }
+
+  prove every i in 1..b.size { b[i - 1] < b[i] or identical(b[i - 1], b[i]) } by {
+    is_total_order(b[i - 1], b[i], b[i])
+  }
+
+  if is_permutation(a, b) { permutation_sorted(a, b, (x, y) => x < y) }
+}
+
+proof fn is_total_order(a: Possession, b: Possession, c: Possession) {
+  claim a < b or b < a or identical(a, b)
+  claim not (a < b and b < a)
+  claim if a < c { a < b or b < c }
+}
+
+proof fn can_be_sorted(possessions: [Possession]) {
+  claim is_strict_weak_order(possessions, (a, b) => a < b)
+
+  prove every a in possessions {
+    every b in possessions {
+      every c in possessions { not (a < b and b < a) and (not (a < c) or a < b or b < c) }
+    }
+  } by {
+    is_total_order(a, b, c)
+  }
+}
+
+spec fn players_of(effects: [Effect], roles: [Role]) -> List<Player> {
+  effects.map(effect => if roles.get(effect) is some(role) { role.player } else { -1 })
+}
+
+spec fn unsplit(possession: Possession, roles: [Role]) -> (List<Player>, List<Player>, Int) {
+  (players_of(possession.offense, roles), players_of(possession.defense, roles), possession.margin)
+}
+
+spec fn parts_of(possession: Possession) -> (List<Player>, List<Player>, Int) {
+  (possession.offense, possession.defense, possession.margin)
+}
+
+spec fn is_split_of(split: Game, single: Game, roles: [Role]) -> Bool {
+  split.possessions.map(each => unsplit(each, roles))
+    == single.possessions.map(each => parts_of(each))
+}
+
+// Splitting can be undone, so games that differed before it still do.
+proof fn no_new_copies(singles: [Game], splits: [Game], roles: [Role]) {
+  require has_no_copies(singles), splits.size == singles.size
+  require every at, single in singles { is_split_of(splits[at], single, roles) }
+  claim has_no_copies(splits)
+
+  prove every later in 0..splits.size {
+    every earlier in 0..later { not are_copies(splits[earlier], splits[later]) }
+  } by {
+    were_copies(singles[earlier], singles[later], splits[earlier], splits[later], roles)
+  }
+}
+
+proof fn were_copies(a: Game, b: Game, split_a: Game, split_b: Game, roles: [Role]) {
+  require is_split_of(split_a, a, roles), is_split_of(split_b, b, roles)
+  claim if are_copies(split_a, split_b) { are_copies(a, b) }
+
+  permutation_map(split_a.possessions, split_b.possessions, each => unsplit(each, roles))
+  prove every x: Possession {
+    a.possessions.count_of(x) == a.possessions.map(each => parts_of(each)).count_of(parts_of(x))
+  }
+
+  prove every x: Possession {
+    b.possessions.count_of(x) == b.possessions.map(each => parts_of(each)).count_of(parts_of(x))
+  }
 }
