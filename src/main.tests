@@ -715,6 +715,77 @@ test "a copied game is refused after a bad row and too many players, and before 
   })
 }
 
+const ends_short_handed = """
+  game,margin,offense,defense
+  g1,0,b d,e c
+  g2,0,d a,b c
+  g1,1,c b,e a
+  g2,0,e b,c d
+  g1,0,d a,c b
+  g2,3,d e,b a
+  g1,0,d e,b a
+  g2,2,a c,e d
+  g1,3,b a,d e
+  g2,1,b d,a c
+  g2,2,a b,c
+  """
+
+const cut_short = "the file seems to be cut short (end the line if it's complete)"
+
+test "a file that's cut in its last lineup is refused" with scenarios {
+  example = plain.rows_of(scrimmages.utf8_lossy().lines()[1..].map(line => "{line}"))
+  reordered = samples.csv_with(["game", "margin", "offense", "defense"], example)
+  with_tool(() => {
+    expect run_command("- --penalties 3", input: ends_short_handed)
+      == failed("line 12: {cut_short}")
+    expect run_command("- --penalties 3", input: reordered[..reordered.size - 6])
+      == failed("line 97: {cut_short}")
+  })
+}
+
+test "a last row can be short-handed if it has a line ending" with scenarios {
+  expected = """
+    2 games, 11 possessions, 5 players
+
+    Validation on whole games (2 folds, seed 0)
+    penalty  mean squared error
+          3            2.157039  chosen
+
+    Players the data can't tell apart
+    No groups found.
+
+    Effects in points per 100 possessions (baseline 128.02)
+    player  effect  possessions
+    c       +40.35            8
+    b        +7.33           10
+    a        +7.16            9
+    e        +0.50            7
+    d       -22.74            9
+
+    """
+  with_tool(() => {
+    expect run_command("- --penalties 3 --folds 2", input: "{ends_short_handed}\n")
+      == CommandResult { stdout: expected }
+  })
+}
+
+test "a cut is refused after its row's other faults, and before too many players" with scenarios {
+  crowd = List.filled_by(5001, at => "g1,2,a-{at},b-{at}\n").join("")
+  cases: List<(Text, Text)> = [
+    ("g1,2,a b,a", "line 2: player a is listed twice"),
+    ("g1,2,a b,", "line 2: the defense is empty"),
+    ("g1,,a b,c", "line 2: the margin is empty"),
+    ("{crowd}g2,2,a b,c", "line 5003: {cut_short}"),
+  ]
+
+  with_tool(() => {
+    for (rows, message) in cases {
+      expect run_command("- --penalties 1", input: "game,margin,offense,defense\n{rows}")
+        == failed(message)
+    }
+  })
+}
+
 // With just one game, a file whose players are accepted stops at the next check, before any fit.
 test "10,001 players are refused, and 10,000 aren't" with scenarios {
   rows = List.filled_by(5000, at => "g1,a-{at},b-{at},2")

@@ -1,8 +1,22 @@
 // Seasons for the other tests to use.
 import random
+import ./plain { Row }
 import ./seasons { Rating, Season }
 
 pub fn csv_of(rows: [Text]) -> Text { "game,offense,defense,margin\n{rows.join("\n")}\n" }
+
+// The columns can be in any order, and any with another name holds a word.
+pub fn csv_with(columns: [Text], rows: [Row]) -> Text {
+  records: List<List<Text>> = rows.map(row => columns.map(column => match column {
+    "game" => row.game
+    "offense" => row.offense.join(" ")
+    "defense" => row.defense.join(" ")
+    "margin" => "{row.margin}"
+    else => "fine"
+  }))
+
+  "{columns.join(",")}\n" + records.map(cells => "{cells.join(",")}\n").join("")
+}
 
 pub fn season_of(rows: [Text], rating: Rating = :single) -> Season {
   seasons.parse(csv_of(rows), rating)
