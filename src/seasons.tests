@@ -1,3 +1,4 @@
+import random
 import unicode
 import ./plain
 import ./samples { League, csv_of }
@@ -109,6 +110,39 @@ test "in a file that's accepted, each line after the header that isn't blank is 
       season = parse(text) catch _ { continue }
       filled = text.replace("\r", "\n").lines().count(line => not line.is_empty())
       expect season.possession_count() == filled - 1
+    }
+  }
+}
+
+fn places_on_court(season: Season) -> Int { season.appearances().sum() }
+
+test "a cut in the last row is refused just if it leaves the last lineup the shorter" (seed: Int) {
+  var rng = random.new(seed)
+  rows = plain.rows_of(each(League.all).rows(seed))
+  last = rows[rows.size - 1]
+  order = rng.sample(columns + ["note"], 5)
+  whole = samples.csv_with(order, rows)
+  for size in samples.csv_with(order, rows[..rows.size - 1]).size + 1..whole.size {
+    text = whole[..size]
+    ended = refusal("{text}\n")
+    left = (text.cut_last(',').1 else panic("the header has commas")).words().count()
+    is_shorter = match order[4] {
+      "offense" => left < last.defense.size
+      "defense" => left < last.offense.size
+      else => false
+    }
+
+    if ended is not none {
+      expect refusal(text) == ended
+    } else if is_shorter {
+      expect refusal(text)?.line == rows.size + 1
+    } else {
+      expect parse(text) == parse("{text}\n")
+    }
+
+    // So a cut never takes a player from a possession with equal sides.
+    if last.offense.size == last.defense.size and refusal(text) is none {
+      expect places_on_court(parse(text)) == places_on_court(parse(whole))
     }
   }
 }
