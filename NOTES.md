@@ -35,6 +35,8 @@
   Unicode's two spellings of `é`.
 - A game's rows needn't be adjacent. A repeated row is another possession.
 - Each side has one or more players, and the sides may differ in size. No player is in a row twice.
+- A row with no line ending is a bad row if its last cell is a lineup with fewer players than the other
+  side, since the file seems to be cut short. Any other fault in that row comes first.
 - No ID can contain an invisible character, such as a no-break or zero-width space, a control
   character or a direction mark. A game's ID may have plain spaces inside it.
 - Two games are copies if they have the same offense, defense and margin equally often, in any order

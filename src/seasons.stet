@@ -134,6 +134,7 @@ pub type Problem =
   | wrong_separator(Text)
   | repeated_player(Text)
   | invalid_margin(Text)
+  | cut_short
 
 pub data InvalidLine { line: Size, problem: Problem }
 
@@ -147,6 +148,7 @@ pub fn Problem.message(self) -> Text {
     :wrong_separator(id) => "players must be separated by spaces alone, but found \"{id}\""
     :repeated_player(id) => "player {id} is listed twice"
     :invalid_margin(cell) => "the margin must be a whole number of up to 64 bits, not \"{cell}\""
+    :cut_short => "the file seems to be cut short (end the line if it's complete)"
   }
 }
 
@@ -225,7 +227,14 @@ pub fn parse(text: Str, rating: Rating = :single) -> Season {
   var numbers = Map<Text, Player>()
   games = {
     var rows = read_header(text)
-    read_games(edit rows, edit numbers)
+    by_game = read_games(edit rows, edit numbers)
+
+    // Only the last row can lack a line ending, and the reader still holds it.
+    if not text.ends_with("\n") and not by_game.is_empty() and ends_with_shorter_side(rows) {
+      fail InvalidLine { line: rows.line, problem: :cut_short }
+    }
+
+    by_game
   } catch csv.ParseError(e) {
     fail InvalidLine { line: e.line, problem: :invalid_csv(e.kind) }
   }
@@ -307,6 +316,18 @@ fn has_line_break(cells: [Text]) -> Bool {
   claim result or is_one_line(cells.map(each => each.bytes))
 
   cells.any(each => each.has('\n') or each.has('\r'))
+}
+
+fn ends_with_shorter_side(row: csv.Reader) -> Bool {
+  match row.names[row.names.size - 1] {
+    "offense" => side_size(row, "offense") < side_size(row, "defense")
+    "defense" => side_size(row, "defense") < side_size(row, "offense")
+    else => false
+  }
+}
+
+fn side_size(row: csv.Reader, column: Str) -> Int {
+  (row.get(column) else panic("the header was checked")).words().count()
 }
 
 fn cell(row: csv.Reader, column: Str) -> Str {

@@ -114,6 +114,13 @@ test "in a file that's accepted, each line after the header that isn't blank is 
   }
 }
 
+test "a cut is found however the last column is written, and a header alone isn't one" {
+  exported = "\u{feff}game,margin,defense, Offense "
+  expect parse(exported).games.is_empty()
+  expect refusal("{exported}\r\n\r\ng,2,a b,\" c  \"")
+    == InvalidLine { line: 3, problem: :cut_short }
+}
+
 fn places_on_court(season: Season) -> Int { season.appearances().sum() }
 
 test "a cut in the last row is refused just if it leaves the last lineup the shorter" (seed: Int) {
