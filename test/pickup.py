@@ -52,3 +52,36 @@ effects = [f"{player}({end})" for end in ("off", "def") for player in played]
 assert findings(report) == [
     [f"group 1: {' '.join(effects)}", f"  their appearances are tied by {len(effects) + 1 - 1600} exact equations"]
 ], findings(report)
+
+
+def leagues(players):
+    """Yields other kinds of league that have too few lineups to compare everyone."""
+    count = len(players) * 2 // 3
+
+    def pickup(among, games):
+        return [[matchup(among)] for _ in range(games)]
+
+    yield "random sides", pickup(players, count)
+    yield "nearly enough games", pickup(players, len(players) - 20)
+    yield "two leagues", pickup(players[::2], count // 2) + pickup(players[1::2], count // 2)
+    yield "regulars who often play", pickup(players[:100], 300) + pickup(players, count * 3 // 4)
+    yield "short-handed sides", [[(a[: rng.choice([4, 5])], b)] for [(a, b)] in pickup(players, count)]
+
+    squads = [rng.sample(players, 11) for _ in range(count // 2)]
+    yield "substitutes", [[(squad[:5], squad[6:]), (squad[1:6], squad[6:])] for squad in squads]
+
+    teams = [rng.sample(players, 5) for _ in range(count)]
+    meetings = [rng.sample(teams, 2) for _ in range(4 * count)]
+    yield "teams that stay together", [[(a, b)] for a, b in meetings if not set(a) & set(b)]
+
+
+# None is much slower than a full season, and in each, a pair who always play together are named.
+players = players[:600]
+for flags in ([], ["--split"]):
+    seconds = allowance(players, *flags)
+    for kind, games in leagues(players):
+        print(kind, *flags, flush=True)
+        paired = [[(a[:3] + ["x", "y"], b)] for a, b in (matchup(players) for _ in range(10))]
+        groups = findings(report_on(games + paired, *flags, cpu_seconds=seconds))[0]
+        pair = ": x(off) y(off)" if flags else ": x y"
+        assert any(a.endswith(pair) and b == "  always play together" for a, b in zip(groups, groups[1:])), groups
