@@ -1,4 +1,5 @@
 // Gaussian elimination modulo a prime, where nothing is rounded and no number grows.
+import parallel
 
 // These are small enough that two products of residues add up within an Int.
 pub type Prime = Int where 2 <= it < 1 << 31
@@ -28,30 +29,40 @@ fn has_divisor(number: Int) -> Bool {
 pub fn null_space(matrix: [List<Int>], prime: Prime) -> NullSpace {
   pivots = echelon(matrix, prime)
   free = List.filled_by(matrix.size, column => column).filter(column => pivots[column] is none)
-  NullSpace { prime, free, vectors: free.map(column => back_substitute(pivots, column, prime)) }
+  vectors = parallel.map(free, column => back_substitute(pivots, column, prime))
+  NullSpace { prime, free, vectors }
 }
+
+const rows_per_batch = 32
 
 // For each column that isn't free, returns the row of an echelon form whose leading 1 is there,
 // without the zeros before it.
 fn echelon(matrix: [List<Int>], prime: Prime) -> List<List<Residue>?> {
   var pivots: List<List<Residue>?> = List.filled(matrix.size, none)
-  for original in matrix {
-    var row = original.map(entry => entry.floor_mod(prime))
-    for column in 0..matrix.size {
-      leading = row[column] % prime
-      if leading == 0 { continue }
-
-      if pivots[column] is some(pivot) {
-        add_multiple(edit row[column..], pivot, Residue(prime - leading), prime)
-      } else {
-        scale = inverse(leading, prime)
-        pivots[column] = row[column..].map(entry => Residue(entry % prime * scale % prime))
-        break
-      }
+  for batch in matrix.chunks(rows_per_batch) {
+    // Most of the work is with the earlier batches' pivots, and the rows can share that out.
+    var rows = batch.map(original => original.map(entry => entry.floor_mod(prime)))
+    rows.parallel_each((_, edit row) => { _ = reduce(edit row, pivots, prime) })
+    for edit row in rows {
+      column = reduce(edit row, pivots, prime) else continue
+      scale = inverse(row[column] % prime, prime)
+      pivots[column] = row[column..].map(entry => Residue(entry % prime * scale % prime))
     }
   }
 
   pivots
+}
+
+// Clears the row's leading entries, and returns the column of the first that has no pivot.
+fn reduce(edit row: [Int], pivots: [List<Residue>?], prime: Prime) -> Int? {
+  for column in 0..row.size {
+    leading = row[column] % prime
+    if leading == 0 { continue }
+    pivot = pivots[column] else return column
+    add_multiple(edit row[column..], pivot, Residue(prime - leading), prime)
+  }
+
+  none
 }
 
 // Keeps each entry below the prime's square, which takes no division.
@@ -70,7 +81,7 @@ fn back_substitute(pivots: [List<Residue>?], free: Int, prime: Prime) -> List<Re
   vector[free] = 1
   for column in reverse 0..free {
     pivot = pivots[column] else continue
-    total = nonzero.sum(later => Int(pivot[later - column]) * vector[later] % prime)
+    total = nonzero.sum(later => i128(Int(pivot[later - column]) * vector[later]))
     vector[column] = Residue((-total).floor_mod(prime))
     if vector[column] != 0 { nonzero.push(column) }
   }

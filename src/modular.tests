@@ -1,3 +1,5 @@
+import random
+
 expect [3, 10, 26, 1 << 31].map(limit => Int(prime_below(limit))) == [2, 7, 23, 2_147_483_647]
 
 test "a number times its inverse is 1" (drawn: u32) {
@@ -23,5 +25,32 @@ test "the null space modulo 3 is the one that trying every vector finds" (entrie
   for at, vector in found.vectors {
     expect is_null(matrix, vector.map(entry => Int(entry)), 3)
     for other, column in found.free { expect vector[column] == Int(other == at) }
+  }
+}
+
+// The last columns are sums of two earlier ones. The others are independent, by their diagonal.
+test "a matrix of several batches has the null space that it was built with" (seed: Int) {
+  var rng = random.new(seed)
+  (rank, size) = (2 * rows_per_batch + 5, 3 * rows_per_batch + 1)
+  var matrix = List.filled_by(size, row => {
+    own = List.filled_by(rank, column => if column > row {
+      rng.below(9)
+    } else {
+      Int(column == row)
+    })
+
+    own + List.filled_by(size - rank, at => own[at] + own[at + 1])
+  })
+
+  for row in reverse 1..size {
+    above = copy matrix[rng.below(row)]
+    for column in 0..size { matrix[row][column] += above[column] }
+  }
+
+  rng.shuffle(edit matrix)
+  found = null_space(matrix, 2_147_483_647)
+  expect found.free == List.filled_by(size - rank, at => rank + at)
+  for at, vector in found.vectors {
+    expect vector[rank + at] == 1 and is_null(matrix, vector.map(entry => Int(entry)), found.prime)
   }
 }
