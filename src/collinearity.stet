@@ -3,6 +3,8 @@
 import big { Integer }
 import graph
 import ./design { column_of }
+import ./modular { NullSpace, Prime, Residue }
+import ./nullity
 import ./relations
 import ./seasons { Effect, Role, Season }
 
@@ -12,8 +14,9 @@ pub data Equation { weights: Map<Effect, Integer>, constant: Integer }
 // Effects that are all on court, or all off it. The two lists are always on opposite sides.
 pub data Unit { side: List<Effect>, opponents: List<Effect> }
 
-// The equations are independent, and use only the first effect of each unit.
-pub data Linked { effects: List<Effect>, equations: List<Equation> }
+// The equations are independent, and use only the first effect of each unit. A large group's are
+// only counted, so its list is empty.
+pub data Linked { effects: List<Effect>, equation_count: Int, equations: List<Equation> }
 
 // Effects that can make up for a change in a pool's level. `pool` is a position in
 // `Findings.pools`.
@@ -39,25 +42,27 @@ pub fn Group.effects(self) -> List<Effect> {
   }
 }
 
-// Units that are connected to each other, and to no others, by sharing equations.
-data Component { units: List<Unit> = [], equations: List<Equation> = [] }
+// Units that are connected to each other, and to no others, by sharing equations. `comparable` has
+// the sets of effects that the data can compare with each other. A unit that cancels out is in
+// none.
+data Component { units: List<Unit>, equation_count: Int, comparable: List<List<Effect>> }
 
 pub fn find(season: Season) -> Findings {
   gram = design.products(season, season.every_game()).gram
   match season.rating {
-    :single => find_single(gram)
-    :split => find_split(gram, season.roles)
+    :single => find_single(season, gram)
+    :split => find_split(season, gram)
   }
 }
 
 // Either a pool's appearances add up to a constant, as the whole league's do with equal sides, or a
 // group is tied to it. The first kind come first.
-fn find_single(gram: [List<Int>]) -> Findings {
+fn find_single(season: Season, gram: [List<Int>]) -> Findings {
   require gram[0][0] > 0  // That's the number of possessions.
 
   units = find_units(gram)
   var groups = together_groups(units)
-  outermost = components(gram, units)
+  outermost = components(season, gram, units)
   var pools = outermost.filter_map(component => {
     if is_pool(gram, component.units) { some(effects_of(component.units)) } else { none }
   })
@@ -67,14 +72,14 @@ fn find_single(gram: [List<Int>]) -> Findings {
     core = component.core()
     if pools.has(effects) and not core.is_empty() {
       // Naming the pool is enough for its core. A pool that has none is a group as well.
-      groups.extend(groups_outside(core, gram, component.units))
+      groups.extend(groups_outside(core, season, gram, component.units))
     } else if core_becomes_pool(core, effects) {
       rest = effects.filter(effect => not core.has(effect))
       groups.push(:tied(Tied { effects: rest, pool: pools.size }))
-      groups.extend(groups_outside(core, gram, component.units))
+      groups.extend(groups_outside(core, season, gram, component.units))
       pools.push(core)
     } else {
-      groups.extend(component.groups(core, gram))
+      groups.extend(component.groups(core, season, gram))
     }
   }
 
@@ -82,19 +87,19 @@ fn find_single(gram: [List<Int>]) -> Findings {
 }
 
 // The pools are found first, and then the groups among the other effects.
-fn find_split(gram: [List<Int>], roles: [Role]) -> Findings {
+fn find_split(season: Season, gram: [List<Int>]) -> Findings {
   require gram[0][0] > 0  // That's the number of possessions.
 
   units = find_units(gram)
-  outermost = components(gram, units)
-  pools = outermost.flat_map(component => component.pools(roles)).sorted()
+  outermost = components(season, gram, units)
+  pools = outermost.flat_map(component => component.pools(season.roles)).sorted()
   pooled = pools.flat_map(pool => pool)
   var groups = together_groups(units)
   if pools.is_empty() {
     // A second search would find the same components, and with few lineups it takes most of a run.
-    groups.extend(outermost.flat_map(component => component.groups(component.core(), gram)))
+    groups.extend(outermost.flat_map(component => component.groups(component.core(), season, gram)))
   } else {
-    groups.extend(groups_outside(pooled, gram, units))
+    groups.extend(groups_outside(pooled, season, gram, units))
   }
 
   var findings = Findings { groups, pools }
@@ -129,7 +134,7 @@ const min_split_pool_size = 6
 // any outside. One that shares a unit can't be compared with any at all.
 fn Component.pools(self, roles: [Role]) -> List<List<Effect>> {
   alone = Set.of(effects_of(@units.filter(unit => unit.size() == 1)))
-  by_end = comparable_sets(self).flat_map(alike => {
+  by_end = @comparable.flat_map(alike => {
     alike.filter(effect => alone.has(effect)).group_by(effect => roles[effect].end).values()
   })
 
@@ -157,10 +162,12 @@ fn effects_of(units: [Unit]) -> List<Effect> {
 }
 
 // The component is a group. If it's mostly core, the groups among its other effects are named too.
-fn Component.groups(self, core: [Effect], gram: [List<Int>]) -> List<Group> {
+fn Component.groups(self, core: [Effect], season: Season, gram: [List<Int>]) -> List<Group> {
   effects = effects_of(@units)
-  inner = if 2 * core.size > effects.size { groups_outside(core, gram, @units) } else { [] }
-  [Group.linked(Linked { effects, equations: @equations })] + inner
+  inner = if 2 * core.size > effects.size { groups_outside(core, season, gram, @units) } else { [] }
+  is_large = effects.size > max_effects_for_equations
+  equations = if is_large { [] } else { find_equations(gram, @units) }
+  [Group.linked(Linked { effects, equation_count: @equation_count, equations })] + inner
 }
 
 // Puts every effect in a unit, which usually has no other. Two columns x and y are equal exactly
@@ -189,38 +196,85 @@ fn overlap(gram: [List<Int>], effect: Effect, other: Effect) -> Int {
   gram[column_of(effect)][column_of(other)]
 }
 
-// Each equation has a unit that no other has, so the components don't depend on which equations
-// were chosen: they're the connected components of the columns' matroid. Units that are in no
-// equation are left out.
-fn components(gram: [List<Int>], units: [Unit]) -> List<Component> {
-  equations = find_equations(gram, units.map(unit => unit.leader()))
-  var sets = graph.UnionFind.new()
-  for equation in equations {
-    effects = equation.weights.keys()
-    for effect in effects { _ = sets.union(effects[0], effect) }
+// Units that are in no equation are left out. The equations themselves can be very slow to find, so
+// arithmetic modulo a prime proposes the components, and an exact count confirms them.
+fn components(season: Season, gram: [List<Int>], units: [Unit]) -> List<Component> {
+  var limit = 1 << 31
+  loop {
+    prime = modular.prime_below(limit)
+    if confirmed_components(season, gram, units, prime) is some(found) { return found }
+    limit = prime
   }
-
-  var by_root = Map<Int, Component>()
-  for equation in take equations {
-    root = sets.find(equation.weights.keys()[0])
-    by_root.get_or_insert(root, Component {}).equations.push(equation)
-  }
-
-  for unit in units {
-    if edit by_root.get(sets.find(unit.leader())) is some(component) { component.units.push(unit) }
-  }
-
-  by_root.values()
 }
 
-fn find_equations(gram: [List<Int>], effects: [Effect]) -> List<Equation> {
-  // The baseline comes first, so it's never the column that a relation solves for.
-  columns = [0] + effects.map(effect => column_of(effect))
-  matrix = columns.map(row => columns.map(column => gram[row][column]))
-  relations.find(matrix).map(relation => {
+// There are at least as many equations modulo a prime as there really are. So if each component
+// really has as many as were proposed, among its own units and with one weight for each comparable
+// set, there are no others. The proposed ones are then their remainders, so units that share an
+// equation modulo the prime, or have different weights, really do.
+fn confirmed_components(
+  season: Season,
+  gram: [List<Int>],
+  units: [Unit],
+  prime: Prime,
+) -> List<Component>? {
+  proposed = try propose(modular.null_space(products_of(gram, units), prime), units)
+  for component in proposed {
+    canceling = component.units.filter(unit => unit.net_size() == 0)
+    sums = component.comparable + canceling.map(unit => [unit.leader()])
+    if nullity.count(season, gram, sums) != component.equation_count { return none }
+  }
+
+  proposed
+}
+
+// Each vector has a unit that no other has, so the components don't depend on which vectors were
+// chosen: they're the connected components of the columns' matroid.
+fn propose(space: NullSpace, units: [Unit]) -> List<Component>? {
+  if space.free.has(0) { return none }  // The prime divides the number of possessions.
+
+  var sets = graph.UnionFind.new()
+  for at, vector in space.vectors {
+    for column in 1..vector.size {
+      if vector[column] != 0 { _ = sets.union(space.free[at], column) }
+    }
+  }
+
+  roots = sets.labels(units.size + 1)
+  members = List.filled_by(units.size, at => at).group_by(at => roots[at + 1])
+  vectors = List.filled_by(space.free.size, at => at).group_by(at => roots[space.free[at]])
+  vectors.map((root, own) => {
+    positions = members.get(root) else panic("a vector's free column has this root")
+    weighted = positions.map(at => (units[at], own.map(vector => space.vectors[vector][at + 1])))
+    Component {
+      units: positions.map(at => units[at]),
+      equation_count: own.size,
+      comparable: comparable_sets(weighted, space.prime),
+    }
+  })
+}
+
+// The data can compare two units exactly if every equation gives them the same weight per effect.
+fn comparable_sets(weighted: [(Unit, List<Residue>)], prime: Prime) -> List<List<Effect>> {
+  counted = weighted.filter(((unit, _)) => unit.net_size() != 0)
+  by_weights = counted.group_by(((unit, weights)) => {
+    share = modular.inverse(unit.net_size().floor_mod(prime), prime)
+    weights.map(weight => Residue(share * weight % prime))
+  })
+
+  by_weights.values().map(alike => effects_of(alike.map(((unit, _)) => unit)))
+}
+
+// The baseline comes first, so it's never the column that a relation solves for.
+fn products_of(gram: [List<Int>], units: [Unit]) -> List<List<Int>> {
+  columns = [0] + units.map(unit => column_of(unit.leader()))
+  columns.map(row => columns.map(column => gram[row][column]))
+}
+
+fn find_equations(gram: [List<Int>], units: [Unit]) -> List<Equation> {
+  relations.find(products_of(gram, units)).map(relation => {
     var weights = Map<Effect, Integer>()
-    for at, effect in effects {
-      if relation.weights.get(at + 1) is some(weight) { weights[effect] = weight }
+    for at, unit in units {
+      if relation.weights.get(at + 1) is some(weight) { weights[unit.leader()] = weight }
     }
 
     Equation { weights, constant: relation.weight(0) }
@@ -241,7 +295,7 @@ fn is_pool(gram: [List<Int>], units: [Unit]) -> Bool {
 // Returns the largest set of effects that the data can compare with each other, or none if no one
 // set is the largest.
 fn Component.core(self) -> List<Effect> {
-  match comparable_sets(self).sorted_by(effects => -effects.size) {
+  match @comparable.sorted_by(effects => -effects.size) {
     [] => []
     [first, second, ..] if first.size == second.size => []
     [first, ..] => first
@@ -250,24 +304,8 @@ fn Component.core(self) -> List<Effect> {
 
 // The level of a core is tied to every other unit in its component, which would hide the groups
 // among them. So this sets the core aside, and looks again.
-fn groups_outside(core: [Effect], gram: [List<Int>], units: [Unit]) -> List<Group> {
+fn groups_outside(core: [Effect], season: Season, gram: [List<Int>], units: [Unit]) -> List<Group> {
   in_core = Set.of(core)
   rest = units.filter(unit => not in_core.has(unit.leader()))
-  components(gram, rest).flat_map(inner => inner.groups(inner.core(), gram))
-}
-
-// The data can compare two units exactly if every equation gives them the same weight per effect.
-fn comparable_sets(component: Component) -> List<List<Effect>> {
-  units = component.units.filter(unit => unit.net_size() != 0)
-  var common = Integer.from_int(1)
-  for size in Set.of(units.map(unit => unit.net_size())) { common = common.mul_int(size) }
-
-  by_weights = units.group_by(unit => {
-    share = common.div_rem_floor(Integer.from_int(unit.net_size())) else panic("it isn't zero")
-    component.equations.map(
-      equation => equation.weights.get(unit.leader()).map(weight => weight.mul(share.quotient))
-    )
-  })
-
-  by_weights.values().map(alike => effects_of(alike))
+  components(season, gram, rest).flat_map(inner => inner.groups(inner.core(), season, gram))
 }

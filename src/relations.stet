@@ -33,6 +33,11 @@ pub fn find(matrix: [List<Int>]) -> List<Relation> {
   }
 }
 
+// The same, but gives up unless one prime is enough, as it is for weights of a few digits.
+pub fn find_if_small(matrix: [List<Int>]) -> List<Relation>? {
+  attempt(matrix, [modular.prime_below(1 << 31)])
+}
+
 fn attempt(matrix: [List<Int>], primes: [Prime]) -> List<Relation>? {
   spaces = parallel.map(primes, prime => modular.null_space(matrix, prime))
   free = spaces[0].free

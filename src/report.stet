@@ -61,7 +61,7 @@ fn explanation(season: Season, group: Group) -> List<Text> {
         + " against {effect_names(season, unit.opponents)}",
     ]
     :linked(linked) if linked.effects.size > max_effects_for_equations => [
-      "their appearances are tied by {linked.equations.size.with_noun("exact equation", "exact equations")}",
+      "their appearances are tied by {linked.equation_count.with_noun("exact equation", "exact equations")}",
     ]
     :linked(linked) =>
       linked.equations.map(equation => "in every possession, {equation_text(season, equation)}")

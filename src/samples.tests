@@ -123,6 +123,19 @@ fn newcomer_rows(seed: Int) -> List<Text> {
   rows
 }
 
+// Each game has ten players who are drawn at random, and a possession for each side.
+pub fn pickup_rows(prefix: Str, player_count: Size, game_count: Size, seed: Int) -> List<Text> {
+  var rng = random.new(seed), rows = List<Text>()
+  players = List.filled_by(player_count, number => "{prefix}{number}")
+  for game in 0..game_count {
+    playing = rng.sample(players, 10)
+    (home, away) = (playing[..5].join(" "), playing[5..].join(" "))
+    rows.extend(["{prefix}{game},{home},{away},2", "{prefix}{game},{away},{home},0"])
+  }
+
+  rows
+}
+
 // Returns the rows of 2 to 6 games, each made from one of two originals of 9 to 11 possessions,
 // with its players in a new order. Half are then changed in one possession, which may become a
 // repeat of another. The IDs are numbers, whose order as text isn't their order as numbers.
