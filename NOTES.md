@@ -1,10 +1,7 @@
 # Notes
 
 ## Open questions
-- Should `--min-possessions` hide a player from the groups and pools too? The ticket leaves them "out
-  of the report", but rule 4 and SPEC.md have every collinear player named, and a ranked player's group
-  would be false without its other members. I kept the rule: they lose their line in the ranking, and
-  the groups and pools read as they do without the option. So their IDs can still appear there.
+None.
 
 ## Rules that must always hold
 1. A game is never split between fitting and validation, and each game is held out exactly once.
@@ -65,9 +62,9 @@
   but its equations are only counted.
 - A pool of more than half the players is described by who it leaves out, and isn't marked beside
   their effects.
-- `--min-possessions` counts offense and defense together, and changes only the ranking. Those it leaves
-  out still count in the fit, the choice of penalty, the totals, the limit on players and a pool's
-  "everyone" and "more than half".
+- `--min-possessions` shortens only the ranking, and groups and pools still name those left out.
+- The minimum counts offense and defense together. Those it leaves out still count in the fit, the choice
+  of penalty, the totals, the limit on players and a pool's "everyone" and "more than half".
 - The ranking's columns are as wide as its titles and the ranked players need. Its heading and titles
   are printed even if nobody is ranked.
 - The `Left out:` line comes straight after the ranking, and only if someone was. Its numbers have no

@@ -21,9 +21,25 @@ offense's points minus the defense's on that possession.
 
 IDs are taken as written, so `G1` and `g1` are two games, and `1-2-3` is one player. But a player's
 ID can't contain any of `, ; | [ ] ( ) { }`, so a lineup such as `[a b c]` is refused. A game's ID can.
+Any other punctuation is part of an ID, and so are quote marks, apart from the CSV's own around a cell.
+So `'a b c'` has the players `'a`, `b` and `c'`.
 
 The limit is 10,000 players, or 5,000 with `--split`, and a file with more is refused as soon as it
 has been read.
+
+### Damaged files
+These are refused, with exit code 1 and no report:
+- **A cell with a line break,** even in the header or a column that's ignored. Two stray quotes would
+  otherwise make one cell of all the rows between them.
+- **Two games with exactly the same possessions,** at least 10 each, in any order of rows or players.
+  One would be predicted from its own copy.
+- **A file that seems to be cut short:** its last row has no line ending, and its last cell is a lineup
+  with fewer players than the other side. If that row is complete, end its line.
+
+These checks have limits. They don't notice a partial copy of a game, a copy of one with fewer than 10
+possessions, or rows that are repeated under one ID. Nor do they notice every cut: one between two rows,
+or inside a row's last ID, margin or ignored cell, can pass. So **check the report's first line,** which
+counts the games, possessions and players, against what you expect.
 
 ## The model
 A margin is predicted as a baseline, plus the offense's effects, minus the defense's. The fit
@@ -110,8 +126,12 @@ p05 are left out, but group 2 is still `p03 p04 p05`, since the data can't tell 
 tested that valid input is accepted, that your file and options reach these steps unchanged, and that
 the report and the error messages are printed correctly.
 - *No row is lost.* Every row has a game ID and a whole number for its margin, and becomes one
-  possession of that game, with that margin. There are no other possessions. Reading a row's players is
-  only tested, and so is refusing a bad ID or a player who's listed twice.
+  possession of that game, with that margin. There are no other possessions, and no cell of a row or the
+  header has a line break. That the rows are then just the lines that aren't blank is only tested. So is
+  reading a row's players, and refusing a bad ID, a player who's listed twice or a file that's cut short.
+- *No game is a copy of another.* No two games have the same 10 or more possessions, in any order of
+  rows, with or without `--split`. That the order of a lineup's players can't hide a copy is only tested,
+  and so is which two games the refusal names.
 - *`--split` loses nothing.* Each possession keeps its game, its margin and its players, and each player
   gets the effect for the end that they're playing. That a player has just one effect for each end they
   played, and no others, is only tested.
@@ -136,9 +156,11 @@ the report and the error messages are printed correctly.
 *That every collinear player is named* in a group or a pool is **tested, and not proved,** apart from
 the last step with `--split`: given a list of collinear effects, that step leaves none of them unnamed.
 
-**Checked on every run.** Collinearity is decided in integers, with no tolerance, and each equation
-is checked against the appearance counts before it's used. Each fit is put back into its equations
-and corrected, until a correction is below 1e-12 of its largest number, or of one point.
+**Checked on every run.** Collinearity is decided in integers, with no tolerance and nothing left to
+chance. Arithmetic modulo a prime proposes the groups and who can be compared, and that's used only if an
+exact count of their equations agrees. Each printed equation is checked against the appearance counts.
+Each fit is put back into its equations and corrected, until a correction is below 1e-12 of its largest
+number, or of one point.
 
 **Only tested.**
 - Drawn seasons are run through the command: small ones, five a side with up to 32 players, and
@@ -154,15 +176,24 @@ and corrected, until a correction is below 1e-12 of its largest number, or of on
   in no group.
 - With `--min-possessions`, a drawn season's report is the one without it, less the lines of those who
   are left out, plus their count. So the others keep their numbers, marks and order.
+- Who's tied to whom, by how many equations, and who can be compared are checked against a slow model
+  that finds every equation in full. That includes small pickup leagues, and primes small enough to mislead.
+- Files are damaged by quotes and line breaks at every two places, by copies and near copies of games,
+  and by a cut at every byte of the last row.
+- Pickup leagues of seven kinds take at most ten times the CPU time of a full season with as many players.
 - The order of the rows and the number of cores don't change the report.
 
 ## Size
 With five candidates on four cores, a season (246,000 possessions, 540 players) took half a second.
 Ten times the possessions with 3,000 players took 32 s and 1 GB. Memory grows with the square of the
-number of players, and time with its cube. Having fewer distinct lineups than players is slower:
-1,200 players in 800 random matchups took 39 s. At the limit of 10,000 players, one candidate and two
-folds took 9 minutes and 2.5 GB.
+number of players, and time with its cube. At the limit of 10,000 players, one candidate and two folds
+took 9 minutes and 2.5 GB.
 
-`--split` doubles the effects and squares the number of fits, so that season took 5 s, and 600 players
-in 400 random matchups took 41 s. At the limit of 5,000 players, with two million possessions, one
-candidate and two folds took 10 minutes and 2.9 GB.
+`--split` doubles the effects and squares the number of fits, so that season took 5 s. At the limit of
+5,000 players, with two million possessions, one candidate and two folds took 10 minutes and 2.9 GB.
+
+Having fewer lineups than players usually costs little more. With `--split` and one candidate, a pickup
+league of 1,200 players in 800 random matchups took 5 s, against 4 s with twenty matchups a game, and
+3,000 players in 2,000 matchups took 105 s and 1.8 GB. Exactness can still be slow if one group has both
+a part with too few lineups and a part with plenty, whose players still can't be compared. A file that was
+built that way, with 1,220 players, took 79 s with `--split`.

@@ -103,3 +103,7 @@ Points 1 to 7 are still open. These too look deliberate or are known gaps, but c
 More on point 7: about 2,000 players in 1,400 random matchups took 162 s, against 4 s in 4,000 matchups.
 But a three-a-side league with a few regulars and many occasional players was quick (1,469 players in
 1,400 matchups took 1 s), so a real file may seldom be this slow.
+
+## 2027-01-07, the owner's answers
+The ticket "Refuse damaged files, and say what's true of pools" settled points 1 to 8. Points 9 to 13
+weren't changed, though README.md now says that any allowed punctuation is part of an ID.
