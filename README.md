@@ -180,7 +180,8 @@ number, or of one point.
   that finds every equation in full. That includes small pickup leagues, and primes small enough to mislead.
 - Files are damaged by quotes and line breaks at every two places, by copies and near copies of games,
   and by a cut at every byte of the last row.
-- Pickup leagues of seven kinds take at most ten times the CPU time of a full season with as many players.
+- Pickup leagues of seven kinds take at most ten times the CPU time that as many players do with
+  twenty matchups a game.
 - The order of the rows and the number of cores don't change the report.
 
 ## Size

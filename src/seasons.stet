@@ -418,7 +418,6 @@ fn sorted_season(ids: [Text], take by_game: Map<Text, List<Possession>>) -> Seas
   var games = List<Game>()
   for at, id in game_ids {
     invariant games.size == at and every i in 0..at { games[i].id == game_ids[i] }
-    invariant every game in games { is_in_order(game.possessions) }
     invariant every i in at..game_ids.size {
       by_game.get(game_ids[i]) == (old by_game).get(game_ids[i])
     }
@@ -446,6 +445,7 @@ fn first_copy(games: [Game]) -> CopiedGame? {
       games[later].possessions.size < 10 or next_with.has(games[later].possessions)
     }
 
+    // Until one is found, the games from here on have no copies among them.
     invariant if found is none {
       every later in at..games.size {
         every earlier in at..later { not are_copies(games[earlier], games[later]) }

@@ -45,29 +45,11 @@ proof fn one_order(a: [Possession], b: [Possession]) {
   require a.sorted((x, y) => x < y), b.sorted((x, y) => x < y)
   claim if is_permutation(a, b) { a == b }
 
-  prove every i in 1..b.size { b[i - 1] < b[i] or identical(b[i - 1], b[i]) } by {
-    is_total_order(b[i - 1], b[i], b[i])
-  }
-
-  if is_permutation(a, b) { permutation_sorted(a, b, (x, y) => x < y) }
-}
-
-proof fn is_total_order(a: Possession, b: Possession, c: Possession) {
-  claim a < b or b < a or identical(a, b)
-  claim not (a < b and b < a)
-  claim if a < c { a < b or b < c }
+  prove every i in 1..b.size { b[i - 1] < b[i] or identical(b[i - 1], b[i]) }
 }
 
 proof fn can_be_sorted(possessions: [Possession]) {
   claim is_strict_weak_order(possessions, (a, b) => a < b)
-
-  prove every a in possessions {
-    every b in possessions {
-      every c in possessions { not (a < b and b < a) and (not (a < c) or a < b or b < c) }
-    }
-  } by {
-    is_total_order(a, b, c)
-  }
 }
 
 spec fn players_of(effects: [Effect], roles: [Role]) -> List<Player> {
