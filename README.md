@@ -188,10 +188,10 @@ number, or of one point.
 With five candidates on four cores, a season (246,000 possessions, 540 players) took half a second.
 Ten times the possessions with 3,000 players took 32 s and 1 GB. Memory grows with the square of the
 number of players, and time with its cube. At the limit of 10,000 players, one candidate and two folds
-took 9 minutes and 2.5 GB.
+took 5 minutes and 2.6 GB.
 
 `--split` doubles the effects and squares the number of fits, so that season took 5 s. At the limit of
-5,000 players, with two million possessions, one candidate and two folds took 10 minutes and 2.9 GB.
+5,000 players, with two million possessions, one candidate and two folds took 6 minutes and 3 GB.
 
 Having fewer lineups than players usually costs little more. With `--split` and one candidate, a pickup
 league of 1,200 players in 800 random matchups took 5 s, against 4 s with twenty matchups a game, and
