@@ -227,14 +227,7 @@ pub fn parse(text: Str, rating: Rating = :single) -> Season {
   var numbers = Map<Text, Player>()
   games = {
     var rows = read_header(text)
-    by_game = read_games(edit rows, edit numbers)
-
-    // Only the last row can lack a line ending, and the reader still holds it.
-    if not text.ends_with("\n") and not by_game.is_empty() and ends_with_shorter_side(rows) {
-      fail InvalidLine { line: rows.line, problem: :cut_short }
-    }
-
-    by_game
+    read_games(edit rows, line_without_ending(text), edit numbers)
   } catch csv.ParseError(e) {
     fail InvalidLine { line: e.line, problem: :invalid_csv(e.kind) }
   }
@@ -269,8 +262,14 @@ fn read_header(text: Str) -> csv.Reader {
   rows
 }
 
+// Only the last line can lack an ending.
+fn line_without_ending(text: Str) -> Int? {
+  if text.ends_with("\n") { none } else { some(text.count("\n") + 1) }
+}
+
 fn read_games(
   edit rows: csv.Reader,
+  unended_line: Int?,
   edit numbers: Map<Text, Player>,
 ) -> Map<Text, List<Possession>> {
   proved require rows.separator_byte() == ',' and not rows.is_exact()
@@ -300,7 +299,12 @@ fn read_games(
       if has_line_break(rows.row) { fail Problem.line_break }
       game = cell(rows, "game")
       check_visible(game)
-      games.get_or_insert(game, []).push(parse_possession(rows, edit numbers, edit is_on_court))
+      possession = parse_possession(rows, edit numbers, edit is_on_court)
+      if rows.line == unended_line and ends_with_shorter_side(possession, rows.names) {
+        fail Problem.cut_short
+      }
+
+      games.get_or_insert(game, []).push(possession)
     } catch problem {
       fail InvalidLine { line: rows.line, problem }
     }
@@ -318,16 +322,12 @@ fn has_line_break(cells: [Text]) -> Bool {
   cells.any(each => each.has('\n') or each.has('\r'))
 }
 
-fn ends_with_shorter_side(row: csv.Reader) -> Bool {
-  match row.names[row.names.size - 1] {
-    "offense" => side_size(row, "offense") < side_size(row, "defense")
-    "defense" => side_size(row, "defense") < side_size(row, "offense")
+fn ends_with_shorter_side(possession: Possession, names: [Text]) -> Bool {
+  match names[names.size - 1] {
+    "offense" => possession.offense.size < possession.defense.size
+    "defense" => possession.defense.size < possession.offense.size
     else => false
   }
-}
-
-fn side_size(row: csv.Reader, column: Str) -> Int {
-  (row.get(column) else panic("the header was checked")).words().count()
 }
 
 fn cell(row: csv.Reader, column: Str) -> Str {
