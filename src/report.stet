@@ -3,7 +3,7 @@ import unicode
 import ./collinearity { Equation, Findings, Group, max_effects_for_equations }
 import ./folds { Folds }
 import ./ridge { Model }
-import ./seasons { Effect, End, Player, Rating, Role, Season }
+import ./seasons { Effect, End, Player, Rating, Role, Season, Workload }
 import ./validation { Estimate }
 
 pub fn summary(season: Season) -> Text {
@@ -173,12 +173,13 @@ pub fn effects(season: Season, model: Model, findings: Findings, min_possessions
     table.size - 1 + count_below(season, min_possessions) == season.players.size
   }
 
+  workloads = season.workloads()
   Ranking { titles, lines } = match season.rating {
-    :single => single_ranking(season, model)
-    :split => split_ranking(season, model)
+    :single => single_ranking(season, model, workloads)
+    :split => split_ranking(season, model, workloads)
   }
 
-  ranked = rank(season, lines, min_possessions)
+  ranked = rank(season, lines, workloads.map(workload => workload.total()), min_possessions)
   notes = cautions(season, findings)
   var rows: List<List<Text>> = [["player"] + titles]
   for player in ranked {
@@ -196,7 +197,10 @@ pub fn effects(season: Season, model: Model, findings: Findings, min_possessions
 }
 
 // Returns the players who have enough possessions, best first.
-fn rank(season: Season, lines: [Line], min_possessions: Int) -> List<Player> {
+fn rank(season: Season, lines: [Line], possessions: [Int], min_possessions: Int) -> List<Player> {
+  proved require possessions.size == season.players.size
+  proved require every player, count in possessions { count == season.times_on_court(player) }
+
   // Everyone with enough possessions is ranked once, and nobody else is.
   claim every player in 0..season.players.size {
     result.count_of(player) == Int(season.times_on_court(player) >= min_possessions)
@@ -212,7 +216,6 @@ fn rank(season: Season, lines: [Line], min_possessions: Int) -> List<Player> {
   })
 
   prove every player in 0..season.players.size { order.count_of(player) == 1 }
-  possessions = season.possessions_by_player()
   prove is_permutation(order, range_list(0, season.players.size))
   prove order.count(player => season.times_on_court(player) < min_possessions)
     == count_below(season, min_possessions)
@@ -232,22 +235,20 @@ fn left_out(count: Int, min_possessions: Int) -> Text {
 
 expect left_out(1200, 1500) == "Left out: 1200 players with fewer than 1500 possessions.\n"
 
-fn single_ranking(season: Season, model: Model) -> Ranking {
-  appearances = season.appearances()
+fn single_ranking(season: Season, model: Model, workloads: [Workload]) -> Ranking {
   lines = season.every_player().map(player => {
     printed = per_hundred(model.effects[player])
-    Line { printed, cells: [signed(printed), "{appearances[player]}"] }
+    Line { printed, cells: [signed(printed), "{workloads[player].total()}"] }
   })
 
   Ranking { titles: ["effect", "possessions"], lines }
 }
 
-fn split_ranking(season: Season, model: Model) -> Ranking {
-  appearances = season.appearances()
+fn split_ranking(season: Season, model: Model, workloads: [Workload]) -> Ranking {
   lines = season.every_player().map(player => {
     own = season.rating.ends().map(end => season.roles.find(Role { player, end }))
     points = own.map(found => found.map(effect => model.effects[effect]))
-    counts = own.map(found => "{found.map(effect => appearances[effect]) else 0}")
+    counts: List<Text> = ["{workloads[player].offense}", "{workloads[player].defense}"]
     net = if points is [some(offense), some(defense)] { some(offense + defense) } else { none }
     printed = ([net] + points).map(value => value.map(per_hundred))
     Line { printed: printed[0], cells: printed.map(value => value.map(signed) else "-") + counts }

@@ -86,18 +86,6 @@ pub fn Season.effect_name(self, effect: Effect) -> Text {
 
 pub fn Season.possession_count(self) -> Int { @games.sum(game => game.possessions.size) }
 
-// Returns the number of possessions that each effect was on court for.
-pub fn Season.appearances(self) -> List<Int> {
-  var counts = List.filled(@roles.size, 0)
-  for game in @games {
-    for possession in game.possessions {
-      for effect in possession.offense + possession.defense { counts[effect] += 1 }
-    }
-  }
-
-  counts
-}
-
 // How often the player's effects are on court, over both sides of every possession.
 pub spec fn Season.times_on_court(self, player: Player) -> Int {
   @games.sum(game => game.possessions.sum(possession => {
@@ -109,20 +97,25 @@ spec fn Season.count_in(self, side: [Effect], player: Player) -> Int {
   side.count(effect => @roles.get(effect) is some(role) and role.player == player)
 }
 
-// Returns the number of possessions that each player was on court for, at either end.
-pub fn Season.possessions_by_player(self) -> List<Int> {
-  claim result.size == @players.size
-  claim every player, count in result { count == @times_on_court(player) }
+// The number of possessions that a player was on court for, at each end.
+pub data Workload { offense: Int, defense: Int }
 
-  var counts = List.filled(@players.size, 0)
+pub fn Workload.total(self) -> Int { @offense + @defense }
+
+// Returns one for each player.
+pub fn Season.workloads(self) -> List<Workload> {
+  claim result.size == @players.size
+  claim every player, workload in result { workload.total() == @times_on_court(player) }
+
+  var workloads = List.filled(@players.size, Workload { offense: 0, defense: 0 })
   for game in @games {
     for possession in game.possessions {
-      for effect in possession.offense { counts[@roles[effect].player] += 1 }
-      for effect in possession.defense { counts[@roles[effect].player] += 1 }
+      for effect in possession.offense { workloads[@roles[effect].player].offense += 1 }
+      for effect in possession.defense { workloads[@roles[effect].player].defense += 1 }
     }
   }
 
-  counts
+  workloads
 }
 
 pub type Problem =

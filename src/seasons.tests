@@ -121,7 +121,7 @@ test "a cut is found however the last column is written, and a header alone isn'
     == InvalidLine { line: 3, problem: :cut_short }
 }
 
-fn places_on_court(season: Season) -> Int { season.appearances().sum() }
+fn places_on_court(season: Season) -> Int { season.workloads().sum(workload => workload.total()) }
 
 test "a cut in the last row is refused just if it leaves the last lineup the shorter" (seed: Int) {
   var rng = random.new(seed)
