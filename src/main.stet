@@ -3,6 +3,7 @@ import cli
 import io
 import system
 import ./collinearity
+import ./copies
 import ./folds
 import ./report
 import ./ridge { Penalty }
@@ -91,7 +92,7 @@ fn main() -> u8 {
       seasons.TooManyPlayers(e) =>
         "the input has {e.found} players, but at most {e.rating.max_players} can be fitted"
           + " (spaces separate players)"
-      seasons.CopiedGame(e) =>
+      copies.CopiedGame(e) =>
         "games {e.id} and {e.copy_id} have the same {e.possession_count} possessions"
           + " (is one a copy?)"
       TooFewGames(e) =>

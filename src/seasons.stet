@@ -1,6 +1,8 @@
 // Reads possessions from CSV, and gathers them into games.
 import csv
 import unicode
+import ./copies
+import ./sorting { Sorted }
 
 part proofs/seasons
 
@@ -38,10 +40,10 @@ pub data Possession { offense: List<Effect>, defense: List<Effect>, margin: Int 
 
 Possession is Ordered
 
+pub spec fn margins(possessions: [Possession]) -> List<Int> { possessions.map(each => each.margin) }
+
 pub data Game { id: Text, possessions: List<Possession> }
 
-// `parse` sorts the players, games, possessions and lineups, so that the order of the file can't
-// affect a shuffle, or the rounding of a sum.
 pub type Season {
   pub readonly rating: Rating,
   pub readonly players: List<Text>,
@@ -61,14 +63,27 @@ pub type Season {
   claim @roles.size <= 10_000
 
 // The games have the same 10 or more possessions, equally often.
-spec fn are_copies(a: Game, b: Game) -> Bool {
+pub spec fn are_copies(a: Game, b: Game) -> Bool {
   a.possessions.size >= 10 and is_permutation(a.possessions, b.possessions)
 }
 
-spec fn has_no_copies(games: [Game]) -> Bool {
+pub spec fn has_no_copies(games: [Game]) -> Bool {
   every later in 0..games.size {
     every earlier in 0..later { not are_copies(games[earlier], games[later]) }
   }
+}
+
+// Each player gets one effect, which has the same number as they do.
+pub fn with_single_effects(take players: List<Text>, take games: List<Game>) -> Season {
+  proved require players.size <= Rating.single.max_players and has_no_copies(games)
+  proved require every later in 0..games.size {
+    every earlier in 0..later { games[earlier].id < games[later].id }
+  }
+
+  claim result.rating is :single and result.players == old players and result.games == old games
+
+  roles = List.filled_by(players.size, player => Role { player, end: :both })
+  Season { rating: :single, players, roles, games }
 }
 
 pub fn Season.every_game(self) -> List<Int> {
@@ -148,11 +163,6 @@ pub fn Problem.message(self) -> Text {
 pub type TooManyPlayers { pub readonly found: Size, pub readonly rating: Rating }
   claim @found > if @rating is :split { 5000 } else { 10_000 }
 
-pub data CopiedGame { id: Text, copy_id: Text, possession_count: Size }
-
-// Shorter games could be the same by chance.
-const min_possessions_in_copy = 10
-
 const columns: List<Text> = ["game", "offense", "defense", "margin"]
 
 // If an ID could hold these, a lineup written as a;b;c would silently count as one player, and one
@@ -218,7 +228,7 @@ pub fn parse(text: Str, rating: Rating = :single) -> Season {
   claim if fails TooManyPlayers(e) { e.rating == rating }
 
   var numbers = Map<Text, Player>()
-  games = {
+  by_game = {
     var rows = read_header(text)
     read_games(edit rows, line_without_ending(text), edit numbers)
   } catch csv.ParseError(e) {
@@ -228,7 +238,10 @@ pub fn parse(text: Str, rating: Rating = :single) -> Season {
   // This waits for the last row, so that it can give the whole file's count.
   if numbers.size > rating.max_players { fail TooManyPlayers { found: numbers.size, rating } }
 
-  season = sorted_season(numbers.keys(), games)
+  Sorted { players, games } = sorting.sort(numbers.keys(), by_game)
+  if copies.first_copy(games) is some(found) { fail found }
+
+  season = with_single_effects(players, games)
   match rating {
     :single => season
     :split => split_by_end(season)
@@ -378,109 +391,6 @@ fn check_visible(id: Str) {
       fail Problem.invisible_character(c)
     }
   }
-}
-
-spec fn is_in_order(possessions: [Possession]) -> Bool {
-  possessions.sorted((a, b) => a < b)
-    and every each in possessions { each.offense.is_sorted() and each.defense.is_sorted() }
-}
-
-spec fn margins(possessions: [Possession]) -> List<Int> { possessions.map(each => each.margin) }
-
-// The possessions come in with players numbered by their position in `ids`. Each player gets one
-// effect, which has the same number as they do.
-fn sorted_season(ids: [Text], take by_game: Map<Text, List<Possession>>) -> Season {
-  proved require ids.size <= Rating.single.max_players
-  claim if succeeds { result.rating is :single and result.players.size == ids.size }
-  claim if succeeds {
-    every id, _ in old by_game {
-      any game in result.games { game.id == id }
-    }
-  }
-
-  claim if succeeds {
-    every game in result.games {
-      (old by_game).get(game.id) is some(given)
-        and is_permutation(margins(game.possessions), margins(given))
-    }
-  }
-
-  players = ids.sorted()
-  renumbered = ids.map(id => players.partition_point(other => other < id))
-  game_ids = sorted_keys(by_game)
-  var games = List<Game>()
-  for at, id in game_ids {
-    invariant games.size == at and every i in 0..at { games[i].id == game_ids[i] }
-    invariant every i in at..game_ids.size {
-      by_game.get(game_ids[i]) == (old by_game).get(game_ids[i])
-    }
-
-    possessions = by_game.swap_remove(id) else panic("the ID is one of the map's keys")
-    games.push(Game { id, possessions: sorted_possessions(possessions, renumbered) })
-  }
-
-  if first_copy(games) is some(found) { fail found }
-
-  roles = List.filled_by(players.size, player => Role { player, end: :both })
-  Season { rating: :single, players, roles, games }
-}
-
-// Finds the first game that has a copy, and its first copy. Since rows and lineups are sorted,
-// their order in the file can't hide one.
-fn first_copy(games: [Game]) -> CopiedGame? {
-  proved require every game in games { is_in_order(game.possessions) }
-  claim if result is none { has_no_copies(games) }
-
-  proof sorted_copies_are_equal(games)
-  var next_with = Map<[Possession], Int>(), found: CopiedGame? = none
-  for at, game in reverse games {
-    invariant every later in at..games.size {
-      games[later].possessions.size < 10 or next_with.has(games[later].possessions)
-    }
-
-    // Until one is found, the games from here on have no copies among them.
-    invariant if found is none {
-      every later in at..games.size {
-        every earlier in at..later { not are_copies(games[earlier], games[later]) }
-      }
-    }
-
-    possession_count = game.possessions.size
-    if possession_count < min_possessions_in_copy { continue }
-    if next_with.get(game.possessions) is some(next) {
-      found = CopiedGame { id: game.id, copy_id: games[next].id, possession_count }
-    }
-
-    next_with[game.possessions] = at
-  }
-
-  found
-}
-
-fn sorted_keys(by_game: Map<Text, List<Possession>>) -> List<Text> {
-  claim every id, _ in by_game { result.has(id) }
-  claim every later in 0..result.size {
-    every earlier in 0..later { result[earlier] < result[later] }
-  }
-
-  by_game.keys().sorted()
-}
-
-fn sorted_possessions(
-  take possessions: List<Possession>,
-  renumbered: [Player],
-) -> List<Possession> {
-  claim is_permutation(margins(result), margins(old possessions))
-  claim is_in_order(result)
-
-  for edit possession in possessions {
-    possession.offense = possession.offense.map(player => renumbered[player]).sorted()
-    possession.defense = possession.defense.map(player => renumbered[player]).sorted()
-  }
-
-  proof can_be_sorted(possessions)
-  possessions.sort()
-  possessions
 }
 
 spec fn are_effects_of(effects: [Effect], lineup: [Player], end: End, roles: [Role]) -> Bool {
