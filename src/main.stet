@@ -5,9 +5,9 @@ import system
 import ./collinearity
 import ./copies
 import ./folds
+import ./reader
 import ./report
 import ./ridge { Penalty }
-import ./seasons
 import ./validation
 
 const default_fold_count = 5
@@ -51,7 +51,7 @@ data TooFewGames { found: Size, needed: Int }
 
 // This uses no port, so the report can't depend on a clock or on outside randomness.
 fn analyze(text: Str, options: Options) -> Text uses nothing {
-  season = seasons.parse(text, if options.split { :split } else { :single })
+  season = reader.parse(text, if options.split { :split } else { :single })
   game_count = season.games.size
   fold_count: Int = options.folds else game_count.clamp(2, default_fold_count)
   if game_count < fold_count { fail TooFewGames { found: game_count, needed: fold_count } }
@@ -88,8 +88,8 @@ fn main() -> u8 {
     message: Text = match failure {
       io.Error(e) => "{e}"
       NotUtf8(_) => "the input isn't UTF-8 text"
-      seasons.InvalidLine(e) => "line {e.line}: {e.problem.message()}"
-      seasons.TooManyPlayers(e) =>
+      reader.InvalidLine(e) => "line {e.line}: {e.problem.message()}"
+      reader.TooManyPlayers(e) =>
         "the input has {e.found} players, but at most {e.rating.max_players} can be fitted"
           + " (spaces separate players)"
       copies.CopiedGame(e) =>

@@ -1,6 +1,7 @@
 // Seasons for the other tests to use.
 import random
 import ./plain { Row }
+import ./reader
 import ./seasons { Rating, Season }
 
 pub fn csv_of(rows: [Text]) -> Text { "game,offense,defense,margin\n{rows.join("\n")}\n" }
@@ -19,7 +20,7 @@ pub fn csv_with(columns: [Text], rows: [Row]) -> Text {
 }
 
 pub fn season_of(rows: [Text], rating: Rating = :single) -> Season {
-  seasons.parse(csv_of(rows), rating)
+  reader.parse(csv_of(rows), rating)
 }
 
 pub type League = small | five_a_side | newcomers
