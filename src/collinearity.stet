@@ -3,7 +3,7 @@
 import big { Integer }
 import graph
 import ./design { column_of }
-import ./modular { NullSpace, Prime, Residue }
+import ./modular { NullSpace, Prime, Primes, Residue }
 import ./nullity
 import ./relations
 import ./seasons { Effect, Role, Season }
@@ -199,11 +199,9 @@ fn overlap(gram: [List<Int>], effect: Effect, other: Effect) -> Int {
 // Units that are in no equation are left out. The equations themselves can be very slow to find, so
 // arithmetic modulo a prime proposes the components, and an exact count confirms them.
 fn components(season: Season, gram: [List<Int>], units: [Unit]) -> List<Component> {
-  var limit = 1 << 31
+  var primes = Primes()
   loop {
-    prime = modular.prime_below(limit)
-    if confirmed_components(season, gram, units, prime) is some(found) { return found }
-    limit = prime
+    if confirmed_components(season, gram, units, primes.next()) is some(found) { return found }
   }
 }
 

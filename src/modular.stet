@@ -9,7 +9,18 @@ pub type Residue = u32 where it < 1 << 31
 // which is 1 there and 0 in the other free columns.
 pub data NullSpace { prime: Prime, free: List<Int>, vectors: List<List<Residue>> }
 
-pub fn prime_below(limit: Int) -> Prime {
+// Gives the primes to try, from the largest down. A larger one is less likely to mislead.
+pub type Primes { limit: Int = 1 << 31 }
+
+pub fn Primes.new() -> Primes { Primes {} }
+
+pub fn Primes.next(edit self) -> Prime {
+  prime = prime_below(@limit)
+  @limit = prime
+  prime
+}
+
+fn prime_below(limit: Int) -> Prime {
   require 2 < limit <= 1 << 31
 
   var candidate = limit - 1

@@ -2,6 +2,11 @@ import random
 
 expect [3, 10, 26, 1 << 31].map(limit => Int(prime_below(limit))) == [2, 7, 23, 2_147_483_647]
 
+test "the primes come from the largest down" {
+  var primes = Primes()
+  expect List.filled_by(3, _ => Int(primes.next())) == [2_147_483_647, 2_147_483_629, 2_147_483_587]
+}
+
 test "a number times its inverse is 1" (drawn: u32) {
   prime = each(2, 7, 2_147_483_647)
   number = 1 + Int(drawn) % (prime - 1)

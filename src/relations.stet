@@ -6,7 +6,7 @@
 // that were proposed are real, then none is missing.
 import big { Integer }
 import parallel
-import ./modular { NullSpace, Prime }
+import ./modular { NullSpace, Prime, Primes }
 
 // The columns add up to zero with these weights. A column whose weight is zero is left out.
 pub data Relation { weights: Map<Int, Integer> }
@@ -20,22 +20,17 @@ pub fn Relation.weight(self, column: Int) -> Integer {
 pub fn find(matrix: [List<Int>]) -> List<Relation> {
   // One prime is nearly always enough. Large weights need more, and a prime that happens to divide
   // one of the matrix's minors can mislead, so each try has twice as many, all of them new.
-  var count = 1, limit = 1 << 31
+  var count = 1, primes = Primes()
   loop {
-    var primes = List<Prime>()
-    for _ in 0..count {
-      limit = modular.prime_below(limit)
-      primes.push(limit)
-    }
-
-    if attempt(matrix, primes) is some(found) { return found }
+    if attempt(matrix, List.filled_by(count, _ => primes.next())) is some(found) { return found }
     count *= 2
   }
 }
 
 // The same, but gives up unless one prime is enough, as it is for weights of a few digits.
 pub fn find_if_small(matrix: [List<Int>]) -> List<Relation>? {
-  attempt(matrix, [modular.prime_below(1 << 31)])
+  var primes = Primes()
+  attempt(matrix, [primes.next()])
 }
 
 fn attempt(matrix: [List<Int>], primes: [Prime]) -> List<Relation>? {

@@ -16,8 +16,9 @@ test "columns that floats would take for equal aren't related" {
 }
 
 test "a relation that holds only modulo the primes that were tried is rejected" {
-  first: Int = modular.prime_below(1 << 31)
-  second: Int = modular.prime_below(first)
+  var primes = Primes()
+  first: Int = primes.next()
+  second: Int = primes.next()
   expect weights_of([[1, 1], [1, 1 + first]]).is_empty()
   expect weights_of([[1, 1], [1, 1 + first * second]]).is_empty()
   expect weights_of([[first, 1], [0, 0]]) == ["-1 {first}"]
