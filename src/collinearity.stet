@@ -2,7 +2,7 @@
 // whose columns have the same linear relations as those of X.
 import big { Integer }
 import graph
-import ./design { column_of }
+import ./design { Columns, baseline_column, column_of }
 import ./modular { NullSpace, Prime, Primes, Residue }
 import ./nullity
 import ./relations
@@ -48,23 +48,23 @@ pub fn Group.effects(self) -> List<Effect> {
 data Component { units: List<Unit>, equation_count: Int, comparable: List<List<Effect>> }
 
 pub fn find(season: Season) -> Findings {
-  gram = design.products(season, season.every_game()).gram
+  require season.games.size > 0
+
+  columns = Columns(season)
   match season.rating {
-    :single => find_single(season, gram)
-    :split => find_split(season, gram)
+    :single => find_single(columns)
+    :split => find_split(columns)
   }
 }
 
 // Either a pool's appearances add up to a constant, as the whole league's do with equal sides, or a
 // group is tied to it. The first kind come first.
-fn find_single(season: Season, gram: [List<Int>]) -> Findings {
-  require gram[0][0] > 0  // That's the number of possessions.
-
-  units = find_units(gram)
+fn find_single(columns: Columns) -> Findings {
+  units = find_units(columns)
   var groups = together_groups(units)
-  outermost = components(season, gram, units)
+  outermost = components(columns, units)
   var pools = outermost.filter_map(component => {
-    if is_pool(gram, component.units) { some(effects_of(component.units)) } else { none }
+    if is_pool(columns, component.units) { some(effects_of(component.units)) } else { none }
   })
 
   for component in outermost {
@@ -72,14 +72,14 @@ fn find_single(season: Season, gram: [List<Int>]) -> Findings {
     core = component.core()
     if pools.has(effects) and not core.is_empty() {
       // Naming the pool is enough for its core. A pool that has none is a group as well.
-      groups.extend(groups_outside(core, season, gram, component.units))
+      groups.extend(groups_outside(core, columns, component.units))
     } else if core_becomes_pool(core, effects) {
       rest = effects.filter(effect => not core.has(effect))
       groups.push(:tied(Tied { effects: rest, pool: pools.size }))
-      groups.extend(groups_outside(core, season, gram, component.units))
+      groups.extend(groups_outside(core, columns, component.units))
       pools.push(core)
     } else {
-      groups.extend(component.groups(core, season, gram))
+      groups.extend(component.groups(core, columns))
     }
   }
 
@@ -87,19 +87,17 @@ fn find_single(season: Season, gram: [List<Int>]) -> Findings {
 }
 
 // The pools are found first, and then the groups among the other effects.
-fn find_split(season: Season, gram: [List<Int>]) -> Findings {
-  require gram[0][0] > 0  // That's the number of possessions.
-
-  units = find_units(gram)
-  outermost = components(season, gram, units)
-  pools = outermost.flat_map(component => component.pools(season.roles)).sorted()
+fn find_split(columns: Columns) -> Findings {
+  units = find_units(columns)
+  outermost = components(columns, units)
+  pools = outermost.flat_map(component => component.pools(columns.season.roles)).sorted()
   pooled = pools.flat_map(pool => pool)
   var groups = together_groups(units)
   if pools.is_empty() {
     // A second search would find the same components, and with few lineups it takes most of a run.
-    groups.extend(outermost.flat_map(component => component.groups(component.core(), season, gram)))
+    groups.extend(outermost.flat_map(component => component.groups(component.core(), columns)))
   } else {
-    groups.extend(groups_outside(pooled, season, gram, units))
+    groups.extend(groups_outside(pooled, columns, units))
   }
 
   var findings = Findings { groups, pools }
@@ -162,28 +160,28 @@ fn effects_of(units: [Unit]) -> List<Effect> {
 }
 
 // The component is a group. If it's mostly core, the groups among its other effects are named too.
-fn Component.groups(self, core: [Effect], season: Season, gram: [List<Int>]) -> List<Group> {
+fn Component.groups(self, core: [Effect], columns: Columns) -> List<Group> {
   effects = effects_of(@units)
-  inner = if 2 * core.size > effects.size { groups_outside(core, season, gram, @units) } else { [] }
+  inner = if 2 * core.size > effects.size { groups_outside(core, columns, @units) } else { [] }
   is_large = effects.size > max_effects_for_equations
-  equations = if is_large { [] } else { find_equations(gram, @units) }
+  equations = if is_large { [] } else { find_equations(columns, @units) }
   [Group.linked(Linked { effects, equation_count: @equation_count, equations })] + inner
 }
 
 // Puts every effect in a unit, which usually has no other. Two columns x and y are equal exactly
 // if x.x = y.y = x.y, and opposite if x.x = y.y = -x.y.
-fn find_units(gram: [List<Int>]) -> List<Unit> {
+fn find_units(columns: Columns) -> List<Unit> {
   var units = List<Unit>()
-  for effect in 0..gram.size - 1 {
-    appearances = overlap(gram, effect, effect)
+  for effect in 0..columns.season.roles.size {
+    appearances = columns.overlap(effect, effect)
     found = units.find_where(unit => {
-      overlap(gram, effect, unit.leader()).abs() == appearances
-        and overlap(gram, unit.leader(), unit.leader()) == appearances
+      columns.overlap(effect, unit.leader()).abs() == appearances
+        and columns.overlap(unit.leader(), unit.leader()) == appearances
     })
 
     match found {
       none => units.push(Unit { side: [effect], opponents: [] })
-      some(at) if overlap(gram, effect, units[at].leader()) > 0 => units[at].side.push(effect)
+      some(at) if columns.overlap(effect, units[at].leader()) > 0 => units[at].side.push(effect)
       some(at) => units[at].opponents.push(effect)
     }
   }
@@ -191,17 +189,12 @@ fn find_units(gram: [List<Int>]) -> List<Unit> {
   units
 }
 
-// Returns the possessions that two effects spent as teammates, less those spent as opponents.
-fn overlap(gram: [List<Int>], effect: Effect, other: Effect) -> Int {
-  gram[column_of(effect)][column_of(other)]
-}
-
 // Units that are in no equation are left out. The equations themselves can be very slow to find, so
 // arithmetic modulo a prime proposes the components, and an exact count confirms them.
-fn components(season: Season, gram: [List<Int>], units: [Unit]) -> List<Component> {
+fn components(columns: Columns, units: [Unit]) -> List<Component> {
   var primes = Primes()
   loop {
-    if confirmed_components(season, gram, units, primes.next()) is some(found) { return found }
+    if confirmed_components(columns, units, primes.next()) is some(found) { return found }
   }
 }
 
@@ -209,17 +202,12 @@ fn components(season: Season, gram: [List<Int>], units: [Unit]) -> List<Componen
 // really has as many as were proposed, among its own units and with one weight for each comparable
 // set, there are no others. The proposed ones are then their remainders, so units that share an
 // equation modulo the prime, or have different weights, really do.
-fn confirmed_components(
-  season: Season,
-  gram: [List<Int>],
-  units: [Unit],
-  prime: Prime,
-) -> List<Component>? {
-  proposed = try propose(modular.null_space(products_of(gram, units), prime), units)
+fn confirmed_components(columns: Columns, units: [Unit], prime: Prime) -> List<Component>? {
+  proposed = try propose(modular.null_space(gram_of_leaders(columns, units), prime), units)
   for component in proposed {
     canceling = component.units.filter(unit => unit.net_size() == 0)
     sums = component.comparable + canceling.map(unit => [unit.leader()])
-    if nullity.count(season, gram, sums) != component.equation_count { return none }
+    if nullity.count(columns, sums) != component.equation_count { return none }
   }
 
   proposed
@@ -228,21 +216,24 @@ fn confirmed_components(
 // Each vector has a unit that no other has, so the components don't depend on which vectors were
 // chosen: they're the connected components of the columns' matroid.
 fn propose(space: NullSpace, units: [Unit]) -> List<Component>? {
-  if space.free.has(0) { return none }  // The prime divides the number of possessions.
+  // The prime divides the number of possessions.
+  if space.free.has(baseline_column) { return none }
 
   var sets = graph.UnionFind.new()
   for at, vector in space.vectors {
-    for column in 1..vector.size {
-      if vector[column] != 0 { _ = sets.union(space.free[at], column) }
+    for column, weight in vector {
+      if weight != 0 and column != baseline_column { _ = sets.union(space.free[at], column) }
     }
   }
 
-  roots = sets.labels(units.size + 1)
-  members = List.filled_by(units.size, at => at).group_by(at => roots[at + 1])
+  column_count = units.size + 1
+  roots = sets.labels(column_count)
+  members = List.filled_by(units.size, at => at).group_by(at => roots[column_of(at)])
   vectors = List.filled_by(space.free.size, at => at).group_by(at => roots[space.free[at]])
   vectors.map((root, own) => {
     positions = members.get(root) else panic("a vector's free column has this root")
-    weighted = positions.map(at => (units[at], own.map(vector => space.vectors[vector][at + 1])))
+    weighted =
+      positions.map(at => (units[at], own.map(vector => space.vectors[vector][column_of(at)])))
     Component {
       units: positions.map(at => units[at]),
       equation_count: own.size,
@@ -262,32 +253,27 @@ fn comparable_sets(weighted: [(Unit, List<Residue>)], prime: Prime) -> List<List
   by_weights.values().map(alike => effects_of(alike.map(((unit, _)) => unit)))
 }
 
-// The baseline comes first, so it's never the column that a relation solves for.
-fn products_of(gram: [List<Int>], units: [Unit]) -> List<List<Int>> {
-  columns = [0] + units.map(unit => column_of(unit.leader()))
-  columns.map(row => columns.map(column => gram[row][column]))
+// A unit's other columns are its leader's or the opposite, so they'd add no relation worth finding.
+fn gram_of_leaders(columns: Columns, units: [Unit]) -> List<List<Int>> {
+  columns.gram_of_sums(units.map(unit => [unit.leader()]))
 }
 
-fn find_equations(gram: [List<Int>], units: [Unit]) -> List<Equation> {
-  relations.find(products_of(gram, units)).map(relation => {
+fn find_equations(columns: Columns, units: [Unit]) -> List<Equation> {
+  relations.find(gram_of_leaders(columns, units)).map(relation => {
     var weights = Map<Effect, Integer>()
     for at, unit in units {
-      if relation.weights.get(at + 1) is some(weight) { weights[unit.leader()] = weight }
+      if relation.weights.get(column_of(at)) is some(weight) { weights[unit.leader()] = weight }
     }
 
-    Equation { weights, constant: relation.weight(0) }
+    Equation { weights, constant: relation.weight(baseline_column) }
   })
 }
 
-fn is_pool(gram: [List<Int>], units: [Unit]) -> Bool {
+fn is_pool(columns: Columns, units: [Unit]) -> Bool {
   // A lone unit has nobody to be compared with, and units that each cancel out share no level.
   if units.size == 1 or units.all(unit => unit.net_size() == 0) { return false }
 
-  // The sum s of the effects' columns is constant over n possessions exactly if n (s.s) = (1.s)^2.
-  effects = effects_of(units)
-  total = effects.sum(effect => gram[0][column_of(effect)])
-  squares = effects.sum(effect => effects.sum(other => overlap(gram, effect, other)))
-  i128(gram[0][0]) * squares == i128(total) * total
+  columns.have_constant_sum(effects_of(units))
 }
 
 // Returns the largest set of effects that the data can compare with each other, or none if no one
@@ -302,8 +288,8 @@ fn Component.core(self) -> List<Effect> {
 
 // The level of a core is tied to every other unit in its component, which would hide the groups
 // among them. So this sets the core aside, and looks again.
-fn groups_outside(core: [Effect], season: Season, gram: [List<Int>], units: [Unit]) -> List<Group> {
+fn groups_outside(core: [Effect], columns: Columns, units: [Unit]) -> List<Group> {
   in_core = Set.of(core)
   rest = units.filter(unit => not in_core.has(unit.leader()))
-  components(season, gram, rest).flat_map(inner => inner.groups(inner.core(), season, gram))
+  components(columns, rest).flat_map(inner => inner.groups(inner.core(), columns))
 }

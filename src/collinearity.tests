@@ -254,8 +254,9 @@ test "each group is collinear, with any pool it's tied to, and its equations are
     }
 
     :linked(linked) = group else continue
-    gram = design.products(season, season.every_game()).gram
-    equations = find_equations(gram, find_units(gram).filter(unit => players.has(unit.leader())))
+    columns = Columns(season)
+    equations =
+      find_equations(columns, find_units(columns).filter(unit => players.has(unit.leader())))
     expect linked.equation_count == equations.size
     expect linked.equations == if players.size > 12 { [] } else { equations }
     for equation in equations {
@@ -272,8 +273,8 @@ test "each group is collinear, with any pool it's tied to, and its equations are
 }
 
 // This slow model finds every equation in full, and reads the components from their weights.
-fn plain_components(gram: [List<Int>], units: [Unit]) -> List<Component> {
-  equations = find_equations(gram, units)
+fn plain_components(columns: Columns, units: [Unit]) -> List<Component> {
+  equations = find_equations(columns, units)
   var found = List<Component>()
   for first in equations {
     var leaders = Set.of(first.weights.keys()), own = List<Equation>()
@@ -303,9 +304,9 @@ fn Equation.weighs_alike(self, a: Unit, b: Unit) -> Bool {
 }
 
 fn expect_plain_components(season: Season) {
-  gram = design.products(season, season.every_game()).gram
-  units = find_units(gram)
-  expect components(season, gram, units) == plain_components(gram, units)
+  columns = Columns(season)
+  units = find_units(columns)
+  expect components(columns, units) == plain_components(columns, units)
 }
 
 test "the components are those of the equations in full" (seed: Int) {
@@ -330,11 +331,11 @@ const small_primes: List<Prime> = [11, 13, 17]
 
 test "a prime's components are confirmed only if they're right" (seed: Int) {
   season = season_of(each(League.all).rows(seed), each(Rating.all))
-  gram = design.products(season, season.every_game()).gram
-  units = find_units(gram)
-  expected = plain_components(gram, units)
+  columns = Columns(season)
+  units = find_units(columns)
+  expected = plain_components(columns, units)
   for prime in small_primes {
-    found = confirmed_components(season, gram, units, prime) else continue
+    found = confirmed_components(columns, units, prime) else continue
     expect found.size == expected.size and found.all(component => expected.has(component))
   }
 }
@@ -343,12 +344,12 @@ test "in the drawn seasons, a small prime can be right, or wrong even with the r
   var is_ever_confirmed = false, is_ever_subtly_wrong = false
   for seed in 0..100 {
     season = season_of(League.five_a_side.rows(seed))
-    gram = design.products(season, season.every_game()).gram
-    units = find_units(gram)
-    space = modular.null_space(products_of(gram, units), 11)
-    if confirmed_components(season, gram, units, 11) is not none {
+    columns = Columns(season)
+    units = find_units(columns)
+    space = modular.null_space(gram_of_leaders(columns, units), 11)
+    if confirmed_components(columns, units, 11) is not none {
       is_ever_confirmed = true
-    } else if space.free.size == find_equations(gram, units).size {
+    } else if space.free.size == find_equations(columns, units).size {
       is_ever_subtly_wrong = true
     }
   }

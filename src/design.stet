@@ -1,5 +1,6 @@
-// The regression's design matrix X, which has a row for each possession. Column 0 is the baseline,
-// and is always 1. Each effect's column is 1 on offense, -1 on defense and 0 on the bench.
+// The regression's design matrix X, which has a row for each possession. Its first column is the
+// baseline, and is always 1. Each effect's column is 1 on offense, -1 on defense and 0 on the
+// bench.
 //
 // X is never stored, since the fit and the search for collinear effects need only its products.
 import ./seasons { Effect, Game, Possession, Season }
@@ -7,7 +8,38 @@ import ./seasons { Effect, Game, Possession, Season }
 // `gram` is X'X, and `moments` is X'y for the margins y. Both are exact.
 pub data Products { gram: List<List<Int>>, moments: List<i128> }
 
-pub fn column_of(effect: Effect) -> Int { effect + 1 }
+pub const baseline_column = 0
+
+// The column of an effect, or of whatever has this position among those after the baseline.
+pub fn column_of(position: Int) -> Int { position + 1 }
+
+// The columns of a whole season's X. Their Gram matrix X'X has the same linear relations as they
+// do.
+pub type Columns { pub readonly season: read Season, pub readonly gram: List<List<Int>> }
+
+pub fn Columns.new(season: Season) -> Columns {
+  Columns { season, gram: products(season, season.every_game()).gram }
+}
+
+// Returns the possessions that two effects spent as teammates, less those spent as opponents.
+pub fn Columns.overlap(self, effect: Effect, other: Effect) -> Int {
+  @gram[column_of(effect)][column_of(other)]
+}
+
+// Returns the Gram matrix of the baseline and a column for each list, which is the sum of its
+// effects' columns. The baseline comes first, so it's never the column that a relation solves for.
+pub fn Columns.gram_of_sums(self, sums: [List<Effect>]) -> List<List<Int>> {
+  parts: List<List<Int>> =
+    [[baseline_column]] + sums.map(effects => effects.map(effect => column_of(effect)))
+  parts.map(own => parts.map(others => own.sum(i => others.sum(j => @gram[i][j]))))
+}
+
+// The sum s of the effects' columns is constant over n possessions exactly if n (s.s) = (1.s)^2.
+pub fn Columns.have_constant_sum(self, effects: [Effect]) -> Bool {
+  gram = @gram_of_sums([effects])
+  (ones, sum) = (baseline_column, column_of(0))
+  i128(gram[ones][ones]) * gram[sum][sum] == i128(gram[ones][sum]) * gram[ones][sum]
+}
 
 // The value of X in a possession's row.
 spec fn entry(possession: Possession, column: Int) -> Int {
@@ -126,7 +158,7 @@ spec fn value_at(entries: [(Int, Int)], column: Int) -> Int {
 fn nonzero_entries(possession: Possession) -> List<(Int, Int)> {
   claim every column: Int { value_at(result, column) == entry(possession, column) }
 
-  var entries: List<(Int, Int)> = [(0, 1)]
+  var entries: List<(Int, Int)> = [(baseline_column, 1)]
   for effect in possession.offense { entries.push((column_of(effect), 1)) }
   for effect in possession.defense { entries.push((column_of(effect), -1)) }
   entries

@@ -3,21 +3,16 @@
 // With fewer lineups than players, the equations' weights have hundreds of digits, and take minutes
 // to find. But the rows have the same rank as the columns, and their relations are then simple.
 import graph
-import ./design { column_of }
+import ./design { Columns }
 import ./relations
 import ./seasons { Effect, End, Season }
 
 // Takes the baseline, and a column for each list that's the sum of its effects' columns, and
 // returns how many independent relations they have. No effect may be in two lists.
-pub fn count(season: Season, gram: [List<Int>], sums: [List<Effect>]) -> Int {
-  columns = column_products(gram, sums)
-  if relations.find_if_small(columns) is some(found) { return found.size }
-  count_by_rows(season, sums) else relations.find(columns).size
-}
-
-fn column_products(gram: [List<Int>], sums: [List<Effect>]) -> List<List<Int>> {
-  parts: List<List<Int>> = [[0]] + sums.map(effects => effects.map(effect => column_of(effect)))
-  parts.map(own => parts.map(others => own.sum(i => others.sum(j => gram[i][j]))))
+pub fn count(columns: Columns, sums: [List<Effect>]) -> Int {
+  gram = columns.gram_of_sums(sums)
+  if relations.find_if_small(gram) is some(found) { return found.size }
+  count_by_rows(columns.season, sums) else relations.find(gram).size
 }
 
 // Returns none if the rows are too many, or their relations too large, for this to be quick.

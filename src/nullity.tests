@@ -3,8 +3,6 @@ import ./plain
 import ./samples { League, season_of }
 import ./seasons { Rating }
 
-fn gram_of(season: Season) -> List<List<Int>> { design.products(season, season.every_game()).gram }
-
 test "the columns and the rows both give the count of a plain model" (seed: Int) {
   var rng = random.new(seed)
   season = season_of(each(League.all).rows(seed), each(Rating.all))
@@ -20,7 +18,7 @@ test "the columns and the rows both give the count of a plain model" (seed: Int)
   }))
 
   expected = sums.size - plain.rank(columns)
-  expect count(season, gram_of(season), sums) == expected
+  expect count(Columns(season), sums) == expected
   if count_by_rows(season, sums) is some(found) { expect found == expected }
 }
 
@@ -32,7 +30,7 @@ fn one_each(season: Season) -> List<List<Effect>> {
 test "a pickup league is counted by its rows" {
   (rating, rank): (Rating, Int) = each((:single, 41), (:split, 80))
   season = season_of(samples.pickup_rows("p", 60, 40, 0), rating)
-  expect relations.find_if_small(gram_of(season)) is none
+  expect relations.find_if_small(Columns(season).gram) is none
   expect count_by_rows(season, one_each(season)) == season.roles.size + 1 - rank
 }
 
@@ -40,7 +38,7 @@ test "a pickup league is counted by its rows" {
 test "the count is still exact if neither the columns nor the rows are quick" {
   games = each(45, 300)
   season = season_of(samples.pickup_rows("p", 60, 40, 0) + samples.pickup_rows("q", 40, games, 0))
-  expect relations.find_if_small(gram_of(season)) is none
+  expect relations.find_if_small(Columns(season).gram) is none
   expect count_by_rows(season, one_each(season)) is none
-  expect count(season, gram_of(season), one_each(season)) == season.roles.size - 40 - 39
+  expect count(Columns(season), one_each(season)) == season.roles.size - 40 - 39
 }
