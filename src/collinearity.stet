@@ -14,9 +14,10 @@ pub data Equation { weights: Map<Effect, Integer>, constant: Integer }
 // Effects that are all on court, or all off it. The two lists are always on opposite sides.
 pub data Unit { side: List<Effect>, opponents: List<Effect> }
 
-// The equations are independent, and use only the first effect of each unit. A large group's are
-// only counted, so its list is empty.
-pub data Linked { effects: List<Effect>, equation_count: Int, equations: List<Equation> }
+pub data Linked { effects: List<Effect>, equations: Equations }
+
+// They're independent, and use only the first effect of each unit.
+pub type Equations = listed(List<Equation>) | counted(Int)
 
 // Effects that can make up for a change in a pool's level. `pool` is a position in
 // `Findings.pools`.
@@ -24,9 +25,6 @@ pub data Tied { effects: List<Effect>, pool: Int }
 
 // Only single effects can be `tied`, and only split ones `tied_to_pools`.
 pub type Group = together(Unit) | linked(Linked) | tied(Tied) | tied_to_pools(List<Effect>)
-
-// A larger group's equations would be unreadable.
-pub const max_effects_for_equations = 12
 
 // The data can't fix the level of a pool's effects.
 pub data Findings { groups: List<Group>, pools: List<List<Effect>> }
@@ -72,14 +70,14 @@ fn find_single(columns: Columns) -> Findings {
     core = component.core()
     if pools.has(effects) and not core.is_empty() {
       // Naming the pool is enough for its core. A pool that has none is a group as well.
-      groups.extend(groups_outside(core, columns, component.units))
+      groups.extend(groups_outside(core, [component], columns))
     } else if core_becomes_pool(core, effects) {
       rest = effects.filter(effect => not core.has(effect))
       groups.push(:tied(Tied { effects: rest, pool: pools.size }))
-      groups.extend(groups_outside(core, columns, component.units))
+      groups.extend(groups_outside(core, [component], columns))
       pools.push(core)
     } else {
-      groups.extend(component.groups(core, columns))
+      groups.extend(component.groups(columns))
     }
   }
 
@@ -92,14 +90,7 @@ fn find_split(columns: Columns) -> Findings {
   outermost = components(columns, units)
   pools = outermost.flat_map(component => component.pools(columns.season.roles)).sorted()
   pooled = pools.flat_map(pool => pool)
-  var groups = together_groups(units)
-  if pools.is_empty() {
-    // A second search would find the same components, and with few lineups it takes most of a run.
-    groups.extend(outermost.flat_map(component => component.groups(component.core(), columns)))
-  } else {
-    groups.extend(groups_outside(pooled, columns, units))
-  }
-
+  groups = together_groups(units) + groups_outside(pooled, outermost, columns)
   var findings = Findings { groups, pools }
   findings.name_the_rest(effects_of(outermost.flat_map(component => component.units)))
   findings
@@ -143,10 +134,15 @@ fn together_groups(units: [Unit]) -> List<Group> {
   units.filter(unit => unit.size() > 1).map(unit => Group.together(unit))
 }
 
+// A larger group's equations would be unreadable.
+const max_effects_for_equations = 12
+
+fn is_large(effects: [Effect]) -> Bool { effects.size > max_effects_for_equations }
+
 // A large group has no equations to show who in it can be compared, so marking most of a league
 // would tell the analyst nothing.
 fn core_becomes_pool(core: [Effect], effects: [Effect]) -> Bool {
-  effects.size > max_effects_for_equations and core.size < effects.size < 2 * core.size
+  is_large(effects) and core.size < effects.size < 2 * core.size
 }
 
 fn Unit.leader(self) -> Effect { @side[0] }
@@ -160,12 +156,17 @@ fn effects_of(units: [Unit]) -> List<Effect> {
 }
 
 // The component is a group. If it's mostly core, the groups among its other effects are named too.
-fn Component.groups(self, core: [Effect], columns: Columns) -> List<Group> {
+fn Component.groups(self, columns: Columns) -> List<Group> {
   effects = effects_of(@units)
-  inner = if 2 * core.size > effects.size { groups_outside(core, columns, @units) } else { [] }
-  is_large = effects.size > max_effects_for_equations
-  equations = if is_large { [] } else { find_equations(columns, @units) }
-  [Group.linked(Linked { effects, equation_count: @equation_count, equations })] + inner
+  core = @core()
+  inner = if 2 * core.size > effects.size { groups_outside(core, [self], columns) } else { [] }
+  equations: Equations = if is_large(effects) {
+    :counted(@equation_count)
+  } else {
+    :listed(find_equations(columns, @units))
+  }
+
+  [Group.linked(Linked { effects, equations })] + inner
 }
 
 // Puts every effect in a unit, which usually has no other. Two columns x and y are equal exactly
@@ -286,10 +287,19 @@ fn Component.core(self) -> List<Effect> {
   }
 }
 
-// The level of a core is tied to every other unit in its component, which would hide the groups
-// among them. So this sets the core aside, and looks again.
-fn groups_outside(core: [Effect], columns: Columns, units: [Unit]) -> List<Group> {
-  in_core = Set.of(core)
-  rest = units.filter(unit => not in_core.has(unit.leader()))
-  components(columns, rest).flat_map(inner => inner.groups(inner.core(), columns))
+// The level of a core or a pool is tied to every other unit in its component, which would hide the
+// groups among them. So this sets those effects aside, and names the groups that are left.
+fn groups_outside(aside: [Effect], among: [Component], columns: Columns) -> List<Group> {
+  without(columns, among, aside).flat_map(component => component.groups(columns))
+}
+
+// Returns the components that are left of these once the units of some effects are taken out.
+fn without(columns: Columns, found: [Component], effects: [Effect]) -> List<Component> {
+  // With few lineups, a search takes most of a run, so this doesn't repeat one.
+  if effects.is_empty() { return found }
+
+  taken_out = Set.of(effects)
+  rest =
+    found.flat_map(component => component.units).filter(unit => not taken_out.has(unit.leader()))
+  components(columns, rest.sorted_by(unit => unit.leader()))
 }

@@ -172,6 +172,13 @@ test "a group of effects that's mostly comparable has the groups inside it named
     == ["linked abcdepqr", "linked pqr", "pool ABCDEF"]
 }
 
+// The first and last trios take a regular's place, which ties them to the pool. The other is extra.
+test "the groups outside the pools are in order, whichever of them are tied to a pool" {
+  matchups = six + ["m n,a", "m o,a", "a p q,b", "a p r,b", "s t,a", "s u,a"]
+  expect described(matchups, :split)
+    == ["linked mno", "linked pqr", "linked stu", "pool abcdef", "pool ABCDEF"]
+}
+
 // No two of a to f can be compared alone, but the three pairs can, and they're six of the nine.
 test "effects that are always on court together count toward a group's comparable half" {
   pairs: List<Text> = ["a b", "c d", "e f", "p q", "p r"]
@@ -257,8 +264,13 @@ test "each group is collinear, with any pool it's tied to, and its equations are
     columns = Columns(season)
     equations =
       find_equations(columns, find_units(columns).filter(unit => players.has(unit.leader())))
-    expect linked.equation_count == equations.size
-    expect linked.equations == if players.size > 12 { [] } else { equations }
+    expect linked.equations
+      == if players.size > 12 {
+        Equations.counted(equations.size)
+      } else {
+        Equations.listed(equations)
+      }
+
     for equation in equations {
       var totals = List.filled(season.possession_count(), equation.constant)
       for player, weight in equation.weights {

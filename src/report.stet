@@ -1,6 +1,6 @@
 // Lays out the results as text.
 import unicode
-import ./collinearity { Equation, Findings, Group, max_effects_for_equations }
+import ./collinearity { Equation, Findings, Group }
 import ./folds { Folds }
 import ./ridge { Model }
 import ./seasons { Effect, End, Player, Rating, Role, Season, Workload }
@@ -60,11 +60,13 @@ fn explanation(season: Season, group: Group) -> List<Text> {
       "always on court together, {effect_names(season, unit.side)}"
         + " against {effect_names(season, unit.opponents)}",
     ]
-    :linked(linked) if linked.effects.size > max_effects_for_equations => [
-      "their appearances are tied by {linked.equation_count.with_noun("exact equation", "exact equations")}",
-    ]
-    :linked(linked) =>
-      linked.equations.map(equation => "in every possession, {equation_text(season, equation)}")
+    :linked(linked) => match linked.equations {
+      :listed(equations) =>
+        equations.map(equation => "in every possession, {equation_text(season, equation)}")
+      :counted(count) => [
+        "their appearances are tied by {count.with_noun("exact equation", "exact equations")}",
+      ]
+    }
     :tied(tied) => ["tied to the level of pool {tied.pool + 1}"]
     :tied_to_pools(_) => ["tied to the pools' levels"]
   }
