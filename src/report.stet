@@ -1,6 +1,7 @@
 // Lays out the results as text.
 import unicode
-import ./collinearity { Equation, Findings, Group }
+import ./collinearity { Findings, Group }
+import ./components { Equation }
 import ./folds { Folds }
 import ./ridge { Model }
 import ./seasons { Effect, End, Player, Rating, Role, Season, Workload }
