@@ -3,7 +3,7 @@
 import random
 
 // The games to fit, and the games to predict, in one round of validation.
-pub data Split { fitting: List<Int>, held_out: List<Int> }
+pub data Round { fitting: List<Int>, held_out: List<Int> }
 
 // `of_game` has the fold in which each game is held out.
 pub type Folds { pub readonly count: Int, pub readonly of_game: List<Int> }
@@ -21,7 +21,7 @@ pub fn deal(game_count: Size, count: Int, seed: Int) -> Folds {
   Folds { count, of_game }
 }
 
-pub fn Folds.split(self, fold: Int) -> Split {
+pub fn Folds.round(self, fold: Int) -> Round {
   require 0 <= fold < @count
 
   // A game is held out in its own fold, and is fitted in all the others.
@@ -37,5 +37,5 @@ pub fn Folds.split(self, fold: Int) -> Split {
     if its_fold == fold { held_out.push(game) } else { fitting.push(game) }
   }
 
-  Split { fitting, held_out }
+  Round { fitting, held_out }
 }

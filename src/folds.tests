@@ -3,7 +3,7 @@ test "folds differ in size by at most one game" (seed: Int, extra_folds: u8, ext
   games = count + extra_games
   folds = deal(games, count, seed)
   for fold in 0..count {
-    expect games / count <= folds.split(fold).held_out.size <= games.ceil_div(count)
+    expect games / count <= folds.round(fold).held_out.size <= games.ceil_div(count)
   }
 }
 
@@ -14,5 +14,5 @@ test "the seed decides the shuffle" {
 
 test "with as many folds as games, each is held out alone" {
   folds = deal(3, 3, 7)
-  expect folds.split(folds.of_game[1]) == Split { fitting: [0, 2], held_out: [1] }
+  expect folds.round(folds.of_game[1]) == Round { fitting: [0, 2], held_out: [1] }
 }

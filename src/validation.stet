@@ -1,7 +1,7 @@
 // Chooses the penalties by how well they predict games that were held out of the fit.
 import parallel
 import ./design
-import ./folds { Folds, Split }
+import ./folds { Folds, Round }
 import ./ridge { Model, Penalty }
 import ./seasons { End, Game, Rating, Season }
 
@@ -63,19 +63,19 @@ spec fn is_held_out_score(score: Score, season: Season, dealt: Folds) -> Bool {
   score.by_fold.size == dealt.count
     and identical(score.error, score.by_fold.sum() / F64(possessions))
     and every fold in 0..dealt.count {
-      is_held_out_error(score.by_fold[fold], season, dealt.split(fold), score.pair)
+      is_held_out_error(score.by_fold[fold], season, dealt.round(fold), score.pair)
     }
 }
 
-spec fn is_held_out_error(error: F64, season: Season, split: Split, pair: Pair) -> Bool {
+spec fn is_held_out_error(error: F64, season: Season, round: Round, pair: Pair) -> Bool {
   opaque
-  plain_error(season, split, pair) returns expected and identical(error, expected)
+  plain_error(season, round, pair) returns expected and identical(error, expected)
 }
 
 // Only claims use this. It fits the fitting games alone, and then predicts the held-out ones.
-fn plain_error(season: Season, split: Split, pair: Pair) -> F64 {
-  model = ridge.fit(design.products(season, split.fitting), pair.by_effect(season))
-  total_error(model, season, split.held_out)
+fn plain_error(season: Season, round: Round, pair: Pair) -> F64 {
+  model = ridge.fit(design.products(season, round.fitting), pair.by_effect(season))
+  total_error(model, season, round.held_out)
 }
 
 pub fn estimate(season: Season, dealt: Folds, candidates: [Penalty]) -> Estimate {
@@ -166,10 +166,10 @@ fn score_each(season: Season, dealt: Folds, pairs: [Pair]) -> List<Score> {
 
   // The folds run in parallel, but are added up in order, so the rounding is always the same.
   by_fold =
-    parallel.filled_by(dealt.count, fold => held_out_errors(season, dealt.split(fold), pairs))
+    parallel.filled_by(dealt.count, fold => held_out_errors(season, dealt.round(fold), pairs))
   prove every fold, errors in by_fold {
     errors.size == pairs.size and every at, pair in pairs {
-      is_held_out_error(errors[at], season, dealt.split(fold), pair)
+      is_held_out_error(errors[at], season, dealt.round(fold), pair)
     }
   }
 
@@ -181,7 +181,7 @@ fn score_each(season: Season, dealt: Folds, pairs: [Pair]) -> List<Score> {
     errors = by_fold.map(each => each[at])
     prove every fold in 0..dealt.count { identical(errors[fold], by_fold[fold][at]) }
     prove every fold in 0..dealt.count {
-      is_held_out_error(errors[fold], season, dealt.split(fold), pair)
+      is_held_out_error(errors[fold], season, dealt.round(fold), pair)
     }
 
     error = errors.sum() / F64(season.possession_count())
@@ -192,21 +192,21 @@ fn score_each(season: Season, dealt: Folds, pairs: [Pair]) -> List<Score> {
 }
 
 // Returns the total squared error of the held-out games, for each pair.
-fn held_out_errors(season: Season, split: Split, pairs: [Pair]) -> List<F64> {
+fn held_out_errors(season: Season, round: Round, pairs: [Pair]) -> List<F64> {
   // No game that's predicted has the ID of one that's fitted.
-  proved require every game in split.held_out + split.fitting { 0 <= game < season.games.size }
-  proved require every held_out in split.held_out {
-    every fitted in split.fitting { season.games[held_out].id != season.games[fitted].id }
+  proved require every game in round.held_out + round.fitting { 0 <= game < season.games.size }
+  proved require every held_out in round.held_out {
+    every fitted in round.fitting { season.games[held_out].id != season.games[fitted].id }
   }
 
   claim if succeeds {
     result.size == pairs.size
-      and every at, pair in pairs { is_held_out_error(result[at], season, split, pair) }
+      and every at, pair in pairs { is_held_out_error(result[at], season, round, pair) }
   }
 
-  products = design.products(season, split.fitting)
+  products = design.products(season, round.fitting)
   pairs.map(
-    pair => total_error(ridge.fit(products, pair.by_effect(season)), season, split.held_out)
+    pair => total_error(ridge.fit(products, pair.by_effect(season)), season, round.held_out)
   )
 }
 
