@@ -158,8 +158,9 @@ fn cautions(season: Season, findings: Findings) -> List<Text> {
 // A player's line in the ranking. `printed` is the number that ranks them, if they have one.
 data Line { printed: F64?, cells: List<Text> }
 
-// `lines` has one for each player.
-data Ranking { titles: List<Text>, lines: List<Line> }
+// The ranking's columns of numbers, before anyone is ranked or left out. `lines` has one for each
+// player, in the order of `Season.players`.
+data Figures { titles: List<Text>, lines: List<Line> }
 
 spec fn count_below(season: Season, minimum: Int) -> Int {
   range_list(0, season.players.size).count(player => season.times_on_court(player) < minimum)
@@ -177,9 +178,10 @@ pub fn effects(season: Season, model: Model, findings: Findings, min_possessions
   }
 
   workloads = season.workloads()
-  Ranking { titles, lines } = match season.rating {
-    :single => single_ranking(season, model, workloads)
-    :split => split_ranking(season, model, workloads)
+  by_role = effects_by_role(season, model)
+  Figures { titles, lines } = match season.rating {
+    :single => single_figures(by_role, workloads)
+    :split => split_figures(by_role, workloads)
   }
 
   ranked = rank(season, lines, workloads.map(workload => workload.total()), min_possessions)
@@ -238,26 +240,32 @@ fn left_out(count: Int, min_possessions: Int) -> Text {
 
 expect left_out(1200, 1500) == "Left out: 1200 players with fewer than 1500 possessions.\n"
 
-fn single_ranking(season: Season, model: Model, workloads: [Workload]) -> Ranking {
-  lines = season.every_player().map(player => {
-    printed = per_hundred(model.effects[player])
+fn effects_by_role(season: Season, model: Model) -> Map<Role, F64> {
+  var by_role = Map<Role, F64>()
+  for effect, role in season.roles { by_role[role] = model.effects[effect] }
+  by_role
+}
+
+fn single_figures(by_role: Map<Role, F64>, workloads: [Workload]) -> Figures {
+  lines = List.filled_by(workloads.size, player => {
+    points = by_role.get(Role { player, end: :both }) else panic("every player has an effect")
+    printed = per_hundred(points)
     Line { printed, cells: [signed(printed), "{workloads[player].total()}"] }
   })
 
-  Ranking { titles: ["effect", "possessions"], lines }
+  Figures { titles: ["effect", "possessions"], lines }
 }
 
-fn split_ranking(season: Season, model: Model, workloads: [Workload]) -> Ranking {
-  lines = season.every_player().map(player => {
-    own = season.rating.ends().map(end => season.roles.find(Role { player, end }))
-    points = own.map(found => found.map(effect => model.effects[effect]))
+fn split_figures(by_role: Map<Role, F64>, workloads: [Workload]) -> Figures {
+  lines = List.filled_by(workloads.size, player => {
+    points: List<F64?> = Rating.split.ends().map(end => by_role.get(Role { player, end }))
     counts: List<Text> = ["{workloads[player].offense}", "{workloads[player].defense}"]
     net = if points is [some(offense), some(defense)] { some(offense + defense) } else { none }
     printed = ([net] + points).map(value => value.map(per_hundred))
     Line { printed: printed[0], cells: printed.map(value => value.map(signed) else "-") + counts }
   })
 
-  Ranking { titles: ["net", "offense", "defense", "off possessions", "def possessions"], lines }
+  Figures { titles: ["net", "offense", "defense", "off possessions", "def possessions"], lines }
 }
 
 // Rounds to two places, and never returns a negative zero.
