@@ -5,10 +5,45 @@ import ./plain
 import ./read_back
 import ./read_back_split
 import ./samples { League, csv_of }
+import ./seasons { Rating }
 
-fn with_tool(scene: fn()) {
+pub fn with_tool(scene: fn()) {
   duel = csv_of(["g1,a,b,3", "g1,b,a,-1", "g2,a,b,3", "g2,b,a,-1"])
   scenarios.run(main, autostart: false, files: [("duel.csv", duel)], scene)
+}
+
+pub fn failed(message: Str) -> CommandResult {
+  CommandResult { exit_code: 1, stderr: "impact: {message}\n" }
+}
+
+// The command reads the input, and prints this report and nothing else.
+pub fn expect_report(options: Str, input: Str, expected: Str) {
+  with_tool(() => {
+    expect run_command("- {options}", input: input) == CommandResult { stdout: expected }
+  })
+}
+
+// Runs the command, and checks all that it prints against a model of the rows. The command gets
+// them shuffled, so that it can't rely on the order in which they were drawn.
+pub fn expect_true_report(lines: [Text], rating: Rating, penalties: [F64], seed: Int) {
+  var rng = random.new(seed)
+  input = csv_of(rng.sample(lines, lines.size))
+  list = penalties.map(penalty => "{penalty}").join(",")
+  flag: Str = if rating is :split { " --split" } else { "" }
+  ran = run_command("- --penalties {list} --folds 2 --seed {seed}{flag}", input: input)
+  expect ran.exit_code == 0
+  match rating {
+    :single => read_back.expect_report(ran.stdout, plain.rows_of(lines), penalties, seed)
+    :split => read_back_split.expect_report(ran.stdout, plain.rows_of(lines), penalties, seed)
+  }
+}
+
+// Plays the matchups, such as "a b,c d", in each of two games, beside five well-mixed players. The
+// margins cancel out, so every effect is zero, but neither game is a copy of the other.
+pub fn report_on(matchups: [Text], options: Str = "") -> Text {
+  mixed: List<Text> = ["v w,x y", "v x,w y", "v y,w x", "v z,x y", "x y,v w"]
+  rows = (mixed + matchups).map(matchup => "g1,{matchup},1\ng2,{matchup},-1")
+  run_command("- --penalties 1 {options}".trim(), input: csv_of(rows)).stdout
 }
 
 // On n games of the duel, the effects are 8n / (8n + 2 * penalty) and its negative. So a fit to one
@@ -39,7 +74,7 @@ test "a report that was worked out by hand" with scenarios {
   })
 }
 
-const scrimmages: [u8] = embed "../examples/scrimmages.csv"
+pub const scrimmages: Str = embed "../examples/scrimmages.csv"
 
 // The error was recorded from a run, to catch any change in how a seed deals the games.
 test "the README's example" with scenarios {
@@ -66,24 +101,16 @@ test "the order of the rows and of the candidates doesn't matter" (seed: Int) wi
   })
 }
 
-// Runs the command on the rows in a shuffled order, and checks all that it prints.
-fn expect_true_report(lines: [Text], penalties: [F64], seed: Int) {
-  var rng = random.new(seed)
-  input = csv_of(rng.sample(lines, lines.size))
-  list = penalties.map(penalty => "{penalty}").join(",")
-  ran = run_command("- --penalties {list} --folds 2 --seed {seed}", input: input)
-  expect ran.exit_code == 0
-  read_back.expect_report(ran.stdout, plain.rows_of(lines), penalties, seed)
-}
-
 test "all that the report says is true of the rows" (seed: Int) with scenarios {
   lines = each(League.all).rows(seed)
-  with_tool(() => expect_true_report(lines, [0.5, 4.0, 30.0], seed))
+  with_tool(() => expect_true_report(lines, :single, [0.5, 4.0, 30.0], seed))
 }
 
 test "the report is true at the smallest accepted penalty" (seed: Int) with scenarios {
   lines = each(League.all).rows(seed)
-  with_tool(() => expect_true_report(lines, [plain.smallest_penalty(plain.rows_of(lines))], seed))
+  with_tool(
+    () => expect_true_report(lines, :single, [plain.smallest_penalty(plain.rows_of(lines))], seed)
+  )
 }
 
 test "the seed and the number of folds each change the held-out error" with scenarios {
@@ -107,15 +134,7 @@ test "a tie goes to the larger penalty, wherever the error's last bits fall" wit
   ]
   lines =
     stints.flat_map(((stint, margins)) => margins.char_list().map(margin => "{stint},{margin}"))
-  with_tool(() => expect_true_report(lines, [1.0, 10.0, 100.0], 0))
-}
-
-// Plays the matchups, such as "a b,c d", in each of two games, beside five well-mixed players. The
-// margins cancel out, so every effect is zero, but neither game is a copy of the other.
-fn report_on(matchups: [Text], options: Str = "") -> Text {
-  mixed: List<Text> = ["v w,x y", "v x,w y", "v y,w x", "v z,x y", "x y,v w"]
-  rows = (mixed + matchups).map(matchup => "g1,{matchup},1\ng2,{matchup},-1")
-  run_command("- --penalties 1 {options}".trim(), input: csv_of(rows)).stdout
+  with_tool(() => expect_true_report(lines, :single, [1.0, 10.0, 100.0], 0))
 }
 
 test "groups are named and explained, and marked beside their effects" with scenarios {
@@ -224,10 +243,7 @@ test "a short-handed newcomer is the only one of 13 who's marked" with scenarios
     h       -29.00            7
 
     """
-  with_tool(() => {
-    expect run_command("- --penalties 3 --folds 2", input: input)
-      == CommandResult { stdout: expected }
-  })
+  expect_report("--penalties 3 --folds 2", input, expected)
 }
 
 test "a group of 12 keeps all its players, and its equation" with scenarios {
@@ -278,14 +294,11 @@ test "a group of 12 keeps all its players, and its equation" with scenarios {
     h       -23.27            4  group 1
 
     """
-  with_tool(() => {
-    expect run_command("- --penalties 3 --folds 2", input: input)
-      == CommandResult { stdout: expected }
-  })
+  expect_report("--penalties 3 --folds 2", input, expected)
 }
 
 test "a newcomer to the README's example leaves its groups named" with scenarios {
-  input = "{scrimmages.utf8_lossy()}g1,p06 p07 p08 new,p09 p10 p11 p12 p13,2\n"
+  input = "{scrimmages}g1,p06 p07 p08 new,p09 p10 p11 p12 p13,2\n"
   expected = """
     6 games, 97 possessions, 15 players
 
@@ -325,10 +338,7 @@ test "a newcomer to the README's example leaves its groups named" with scenarios
     p07     -28.72           89
 
     """
-  with_tool(() => {
-    expect run_command("- --penalties 30 --folds 6", input: input)
-      == CommandResult { stdout: expected }
-  })
+  expect_report("--penalties 30 --folds 6", input, expected)
 }
 
 test "a group's majority is numbered after the other pools" with scenarios {
@@ -395,14 +405,7 @@ test "a group's majority is numbered after the other pools" with scenarios {
     v       -40.06            3  pool 1
 
     """
-  with_tool(() => {
-    expect run_command("- --penalties 3 --folds 3", input: input)
-      == CommandResult { stdout: expected }
-  })
-}
-
-fn failed(message: Str) -> CommandResult {
-  CommandResult { exit_code: 1, stderr: "impact: {message}\n" }
+  expect_report("--penalties 3 --folds 3", input, expected)
 }
 
 test "input that can't be analyzed gets a reason, and no report" with scenarios {
@@ -486,10 +489,7 @@ test "a note can have commas and quotes" with scenarios {
     e       -48.35            8
 
     """
-  with_tool(() => {
-    expect run_command("- --penalties 3 --folds 2", input: lines.join("\r\n"))
-      == CommandResult { stdout: expected }
-  })
+  expect_report("--penalties 3 --folds 2", lines.join("\r\n"), expected)
 }
 
 test "a lineup in brackets is refused" with scenarios {
@@ -537,10 +537,7 @@ test "hyphens, capitals and a game's brackets are taken as written" with scenari
     c       -23.10            7
 
     """
-  with_tool(() => {
-    expect run_command("- --penalties 3 --folds 2", input: input)
-      == CommandResult { stdout: expected }
-  })
+  expect_report("--penalties 3 --folds 2", input, expected)
 }
 
 // Games 08 and 8 are copies too, and 70 is a second copy of 007.
@@ -673,10 +670,7 @@ test "games may share all of nine possessions, or all but one of ten" with scena
     a       -46.98           30
 
     """
-  with_tool(() => {
-    expect run_command("- --penalties 3,30 --folds 4", input: csv_of([rows]))
-      == CommandResult { stdout: expected }
-  })
+  expect_report("--penalties 3,30 --folds 4", csv_of([rows]), expected)
 }
 
 test "a file is refused exactly if a game of 10 or more possessions has a copy" (seed: Int)
@@ -733,7 +727,7 @@ const ends_short_handed = """
 const cut_short = "the file seems to be cut short (end the line if it's complete)"
 
 test "a file that's cut in its last lineup is refused" with scenarios {
-  example = plain.rows_of(scrimmages.utf8_lossy().lines()[1..].map(line => "{line}"))
+  example = plain.rows_of(scrimmages.lines()[1..].map(line => "{line}"))
   reordered = samples.csv_with(["game", "margin", "offense", "defense"], example)
   with_tool(() => {
     expect run_command("- --penalties 3", input: ends_short_handed)
@@ -763,10 +757,7 @@ test "a last row can be short-handed if it has a line ending" with scenarios {
     d       -22.74            9
 
     """
-  with_tool(() => {
-    expect run_command("- --penalties 3 --folds 2", input: "{ends_short_handed}\n")
-      == CommandResult { stdout: expected }
-  })
+  expect_report("--penalties 3 --folds 2", "{ends_short_handed}\n", expected)
 }
 
 test "a cut is refused after its row's other faults, and before too many players" with scenarios {
@@ -873,10 +864,7 @@ test "the README's example, split" with scenarios {
     p07     -58.05    -3.12   -54.93               44               44
 
     """
-  with_tool(() => {
-    expect run_command("- --split --penalties 10,30,100 --seed 7", input: scrimmages.utf8_lossy())
-      == CommandResult { stdout: expected }
-  })
+  expect_report("--split --penalties 10,30,100 --seed 7", scrimmages, expected)
 }
 
 test "a player who lacks an end has no net, and comes last" with scenarios {
@@ -932,10 +920,7 @@ test "a player who lacks an end has no net, and comes last" with scenarios {
     y            -   +28.59        -                1                0  group 1
 
     """
-  with_tool(() => {
-    expect run_command("- --split --penalties 3", input: csv_of([rows]))
-      == CommandResult { stdout: expected }
-  })
+  expect_report("--split --penalties 3", csv_of([rows]), expected)
 }
 
 // As above, a file whose players are accepted stops at having just one game.
@@ -1015,10 +1000,7 @@ test "each end gets its own penalty and advice" with scenarios {
     b       -118.28  -120.97    +2.69                7                5
 
     """
-  with_tool(() => {
-    expect run_command("- --split --penalties 20,1,20", input: csv_of([rows]))
-      == CommandResult { stdout: expected }
-  })
+  expect_report("--split --penalties 20,1,20", csv_of([rows]), expected)
 }
 
 const paired_on_offense = """
@@ -1078,10 +1060,7 @@ test "two players can be inseparable at one end alone" with scenarios {
     b       -31.83    +6.95   -38.78                6               12  group 1
 
     """
-  with_tool(() => {
-    expect run_command("- --split --penalties 5", input: csv_of([paired_on_offense]))
-      == CommandResult { stdout: expected }
-  })
+  expect_report("--split --penalties 5", csv_of([paired_on_offense]), expected)
 }
 
 test "without --split, one end apart is enough to tell two players apart" with scenarios {
@@ -1111,10 +1090,7 @@ test "without --split, one end apart is enough to tell two players apart" with s
     b       -29.27           18
 
     """
-  with_tool(() => {
-    expect run_command("- --penalties 5", input: csv_of([paired_on_offense]))
-      == CommandResult { stdout: expected }
-  })
+  expect_report("--penalties 5", csv_of([paired_on_offense]), expected)
 }
 
 test "a series between two teams has four pools" with scenarios {
@@ -1186,10 +1162,7 @@ test "a series between two teams has four pools" with scenarios {
     b4      -25.81   -25.48    -0.34               14               14  pool 2, pool 4
 
     """
-  with_tool(() => {
-    expect run_command("- --split --penalties 10", input: csv_of([rows]))
-      == CommandResult { stdout: expected }
-  })
+  expect_report("--split --penalties 10", csv_of([rows]), expected)
 }
 
 test "no pool of a series is said to be free to rise alone" with scenarios {
@@ -1300,10 +1273,7 @@ test "no pool of a series is said to be free to rise alone" with scenarios {
     f       -30.95   -22.24    -8.70               30               30  pool 1, pool 3
 
     """
-  with_tool(() => {
-    expect run_command("- --penalties 10 --folds 3 --split", input: csv_of([rows]))
-      == CommandResult { stdout: expected }
-  })
+  expect_report("--penalties 10 --folds 3 --split", csv_of([rows]), expected)
 }
 
 test "a tie between mirrored pairs goes to the larger offense penalty" with scenarios {
@@ -1357,22 +1327,12 @@ test "a tie between mirrored pairs goes to the larger offense penalty" with scen
     e       -111.87   -40.81   -71.06                7                7  group 1, group 2
 
     """
-  with_tool(() => {
-    expect run_command("- --split --penalties 1,4", input: csv_of([rows]))
-      == CommandResult { stdout: expected }
-  })
-}
-
-fn expect_true_split_report(lines: [Text], penalties: [F64], seed: Int) {
-  list = penalties.map(penalty => "{penalty}").join(",")
-  ran = run_command("- --split --penalties {list} --folds 2 --seed {seed}", input: csv_of(lines))
-  expect ran.exit_code == 0
-  read_back_split.expect_report(ran.stdout, plain.rows_of(lines), penalties, seed)
+  expect_report("--split --penalties 1,4", csv_of([rows]), expected)
 }
 
 test "all that a split report says is true of the rows" (seed: Int) with scenarios {
   lines = each(League.all).rows(seed)
-  with_tool(() => expect_true_split_report(lines, [0.5, 4.0, 30.0], seed))
+  with_tool(() => expect_true_report(lines, :split, [0.5, 4.0, 30.0], seed))
 }
 
 test "with --split, the busiest effect sets the smallest penalty" (seed: Int) with scenarios {
@@ -1380,7 +1340,7 @@ test "with --split, the busiest effect sets the smallest penalty" (seed: Int) wi
   limit = plain.smallest_penalty(plain.split(plain.rows_of(lines)))
   below = limit.nextafter(0.0)
   with_tool(() => {
-    expect_true_split_report(lines, [limit, 30.0], seed)
+    expect_true_report(lines, :split, [limit, 30.0], seed)
     expect run_command("- --split --penalties 30,{below}", input: csv_of(lines))
       == failed("the penalty {below} is too small to fit this data accurately")
   })
@@ -1449,9 +1409,8 @@ fn expect_ranking_at(minimum: Int, ranking: Str) {
     Effects in points per 100 possessions (baseline 136.60)
 
     """
-  input = csv_of([three_who_barely_played])
-  expect run_command("- --penalties 3,30 --folds 3 --min-possessions {minimum}", input: input)
-    == CommandResult { stdout: above + ranking }
+  options = "--penalties 3,30 --folds 3 --min-possessions {minimum}"
+  expect_report(options, csv_of([three_who_barely_played]), above + ranking)
 }
 
 test "a player with exactly the minimum stays, and the columns fit those who do" with scenarios {
@@ -1467,7 +1426,7 @@ test "a player with exactly the minimum stays, and the columns fit those who do"
     Left out: 2 players with fewer than 4 possessions.
 
     """
-  with_tool(() => expect_ranking_at(4, ranking))
+  expect_ranking_at(4, ranking)
 }
 
 test "one player is left out" with scenarios {
@@ -1484,7 +1443,7 @@ test "one player is left out" with scenarios {
     Left out: 1 player with fewer than 3 possessions.
 
     """
-  with_tool(() => expect_ranking_at(3, ranking))
+  expect_ranking_at(3, ranking)
 }
 
 test "if nobody is left out, no line says so" with scenarios {
@@ -1501,7 +1460,7 @@ test "if nobody is left out, no line says so" with scenarios {
     y               -45.22            4
 
     """
-  with_tool(() => expect_ranking_at(2, ranking))
+  expect_ranking_at(2, ranking)
 }
 
 test "if everyone is left out, the ranking still has its heading and titles" with scenarios {
@@ -1510,7 +1469,7 @@ test "if everyone is left out, the ranking still has its heading and titles" wit
     Left out: 9 players with fewer than 1000 possessions.
 
     """
-  with_tool(() => expect_ranking_at(1000, ranking))
+  expect_ranking_at(1000, ranking)
 }
 
 test "with --split, both ends count toward the minimum" with scenarios {
@@ -1590,11 +1549,7 @@ test "with --split, both ends count toward the minimum" with scenarios {
     Left out: 1 player with fewer than 4 possessions.
 
     """
-  with_tool(() => {
-    expect run_command("- --penalties 3,30 --folds 3 --split --min-possessions 4", input: csv_of([
-      rows,
-    ])) == CommandResult { stdout: expected }
-  })
+  expect_report("--penalties 3,30 --folds 3 --split --min-possessions 4", csv_of([rows]), expected)
 }
 
 test "those who stay keep their marks" with scenarios {
@@ -1670,10 +1625,7 @@ test "those who stay keep their marks" with scenarios {
     Left out: 1 player with fewer than 5 possessions.
 
     """
-  with_tool(() => {
-    expect run_command("- --penalties 3,30 --folds 3 --min-possessions 5", input: csv_of([rows]))
-      == CommandResult { stdout: expected }
-  })
+  expect_report("--penalties 3,30 --folds 3 --min-possessions 5", csv_of([rows]), expected)
 }
 
 test "a player who's left out of the ranking is still named in their group or pool" with scenarios {
@@ -1689,7 +1641,7 @@ test "a player who's left out of the ranking is still named in their group or po
 
 test "the README's example, with a minimum" with scenarios {
   with_tool(() => {
-    input = scrimmages.utf8_lossy()
+    input = scrimmages
     text = run_command("- --penalties 30 --min-possessions 50", input: input).stdout
     expect text.contains("\ngroup 2: p03 p04 p05\n")
     expect not text.contains("\np04 ") and not text.contains("\np05 ")
