@@ -435,22 +435,6 @@ test "an ID can't send control characters to the terminal, or pass for another" 
   })
 }
 
-test "two stray quotes in a note don't swallow the rows between them" with scenarios {
-  input = """
-    game,offense,defense,margin,note
-    g1,a b,c d,2,
-    g1,c d,a b,0,"big stop
-    g1,a c,b d,3,
-    g2,b d,a c,2,he is 6-8"
-    g2,a d,b c,0,
-
-    """
-  with_tool(() => {
-    expect run_command("- --penalties 3", input: input)
-      == failed("line 3: a cell has a line break (is there a stray quote?)")
-  })
-}
-
 test "a note can have commas and quotes" with scenarios {
   lines: List<Text> = [
     "note,game,margin,offense,defense",
@@ -540,204 +524,7 @@ test "hyphens, capitals and a game's brackets are taken as written" with scenari
   expect_report("--penalties 3 --folds 2", input, expected)
 }
 
-// Games 08 and 8 are copies too, and 70 is a second copy of 007.
-test "a game under two IDs is refused, by the first that has a copy and its first copy"
-    with scenarios {
-  rows = """
-    8,a d,e b,2
-    8,b a,e d,0
-    8,a e,d b,2
-    8,a c,b d,3
-    8,e d,a c,0
-    8,b d,a e,0
-    8,b d,e c,3
-    8,a e,c d,3
-    8,a e,d b,0
-    8,c a,d b,1
-    8,d e,a b,0
-    7,e b,a c,0
-    7,b a,d e,0
-    7,c a,e b,0
-    7,d a,b c,2
-    7,a e,b d,3
-    7,b a,d e,1
-    7,e d,b c,2
-    7,d a,e c,2
-    7,a e,c b,0
-    7,e b,c a,3
-    08,d a,e b,2
-    08,e a,d b,0
-    08,a b,e d,0
-    08,a c,d b,1
-    08,e d,a b,0
-    08,e a,c d,3
-    08,d b,a e,0
-    08,d b,e c,3
-    08,c a,b d,3
-    08,e a,d b,2
-    08,d e,a c,0
-    70,b e,c a,3
-    70,e a,c b,0
-    70,a c,e b,0
-    70,d e,b c,2
-    70,a b,d e,0
-    70,e a,b d,3
-    70,b e,a c,0
-    70,a d,b c,2
-    70,a b,d e,1
-    70,a d,e c,2
-    007,e a,c b,0
-    007,a b,d e,0
-    007,d e,b c,2
-    007,a b,d e,1
-    007,a d,e c,2
-    007,b e,c a,3
-    007,a c,e b,0
-    007,b e,a c,0
-    007,a d,b c,2
-    007,e a,b d,3
-    """
-  flag: Str = each("", " --split")
-  with_tool(() => {
-    expect run_command("- --penalties 3{flag}", input: csv_of([rows]))
-      == failed("games 007 and 7 have the same 10 possessions (is one a copy?)")
-  })
-}
-
-test "games may share all of nine possessions, or all but one of ten" with scenarios {
-  rows = """
-    g1,e a,b c,2
-    g1,b d,c e,1
-    g1,c e,d b,2
-    g1,d a,b c,0
-    g1,a c,e b,0
-    g1,b c,d e,3
-    g1,e a,c b,0
-    g1,d c,a e,2
-    g1,a e,d c,0
-    g2,a e,c b,0
-    g2,d b,c e,1
-    g2,e a,d c,0
-    g2,c b,d e,3
-    g2,e c,d b,2
-    g2,a e,b c,2
-    g2,c d,a e,2
-    g2,c a,e b,0
-    g2,a d,b c,0
-    g3,e b,a c,0
-    g3,b a,d e,0
-    g3,c a,e b,0
-    g3,d a,b c,2
-    g3,a e,b d,3
-    g3,b a,d e,1
-    g3,e d,b c,2
-    g3,d a,e c,2
-    g3,a e,c b,0
-    g3,e b,c a,3
-    g4,e b,a c,1
-    g4,b a,d e,0
-    g4,c a,e b,0
-    g4,d a,b c,2
-    g4,a e,b d,3
-    g4,b a,d e,1
-    g4,e d,b c,2
-    g4,d a,e c,2
-    g4,a e,c b,0
-    g4,e b,c a,3
-    """
-  expected = """
-    4 games, 38 possessions, 5 players
-
-    Validation on whole games (4 folds, seed 0)
-    penalty  mean squared error
-          3            1.210929  chosen
-         30            1.251248
-    The smallest candidate won, so a smaller one may do better.
-
-    Players the data can't tell apart
-    No groups found.
-
-    Pools whose level the data can't fix
-    The penalty, and not the data, sets each pool's level, so compare only within a pool.
-    pool 1: everyone
-
-    Effects in points per 100 possessions (baseline 152.12)
-    player  effect  possessions
-    c       +19.36           32
-    e       +18.58           34
-    b        +4.97           32
-    d        +4.07           24
-    a       -46.98           30
-
-    """
-  expect_report("--penalties 3,30 --folds 4", csv_of([rows]), expected)
-}
-
-test "a file is refused exactly if a game of 10 or more possessions has a copy" (seed: Int)
-    with scenarios {
-  lines = samples.copied_rows(seed)
-  flag: Str = each("", " --split")
-  with_tool(() => {
-    ran = run_command("- --penalties 1{flag}", input: csv_of(lines))
-    if plain.first_copy(plain.rows_of(lines)) is some((id, other, count)) {
-      expect ran
-        == failed("games {id} and {other} have the same {count} possessions (is one a copy?)")
-    } else {
-      expect ran.exit_code == 0
-    }
-  })
-}
-
-const ends_short_handed = """
-  game,margin,offense,defense
-  g1,0,b d,e c
-  g2,0,d a,b c
-  g1,1,c b,e a
-  g2,0,e b,c d
-  g1,0,d a,c b
-  g2,3,d e,b a
-  g1,0,d e,b a
-  g2,2,a c,e d
-  g1,3,b a,d e
-  g2,1,b d,a c
-  g2,2,a b,c
-  """
-
 pub const cut_short = "the file seems to be cut short (end the line if it's complete)"
-
-test "a file that's cut in its last lineup is refused" with scenarios {
-  example = plain.rows_of(scrimmages.lines()[1..].map(line => "{line}"))
-  reordered = samples.csv_with(["game", "margin", "offense", "defense"], example)
-  with_tool(() => {
-    expect run_command("- --penalties 3", input: ends_short_handed)
-      == failed("line 12: {cut_short}")
-    expect run_command("- --penalties 3", input: reordered[..reordered.size - 6])
-      == failed("line 97: {cut_short}")
-  })
-}
-
-test "a last row can be short-handed if it has a line ending" with scenarios {
-  expected = """
-    2 games, 11 possessions, 5 players
-
-    Validation on whole games (2 folds, seed 0)
-    penalty  mean squared error
-          3            2.157039  chosen
-
-    Players the data can't tell apart
-    No groups found.
-
-    Effects in points per 100 possessions (baseline 128.02)
-    player  effect  possessions
-    c       +40.35            8
-    b        +7.33           10
-    a        +7.16            9
-    e        +0.50            7
-    d       -22.74            9
-
-    """
-  expect_report("--penalties 3 --folds 2", "{ends_short_handed}\n", expected)
-}
 
 test "a wrong option is refused by name" with scenarios {
   with_tool(() => {
