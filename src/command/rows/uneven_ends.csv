@@ -1,0 +1,25 @@
+game,offense,defense,margin
+g1,d f,a b,2
+g1,d f,b c,1
+g1,b e,d f,0
+g1,a e,c d,3
+g1,b e,a c,0
+g1,a c,d e,3
+g1,c d,e f,3
+g1,b e,d f,0
+g2,a c,d e,3
+g2,a d,b f,3
+g2,c f,a d,2
+g2,b f,c e,0
+g2,a f,c d,3
+g2,a c,d e,3
+g2,c e,b f,2
+g2,c e,a d,2
+g3,c d,b f,0
+g3,b f,a c,0
+g3,c d,a e,3
+g3,b f,a d,0
+g3,d e,c f,0
+g3,b e,c d,0
+g3,d f,a c,1
+g3,a e,c d,3
