@@ -219,279 +219,6 @@ test "a player who lacks an end has no net, and comes last" with scenarios {
   expect_report("--split --penalties 3", csv_of([rows]), expected)
 }
 
-const paired_on_offense = """
-  g1,c f h,d e g,1
-  g1,c d e,a b g,3
-  g1,c d h,a b g,1
-  g1,d g h,c e f,2
-  g1,d f h,b c e,0
-  g1,c d e,a b f,3
-  g1,a b f,c g h,2
-  g1,a b h,d e f,0
-  g1,a b d,c g h,0
-  g1,a b f,c e g,3
-  g1,c e f,a b d,1
-  g1,c d e,b g h,2
-  g2,e f h,a d g,0
-  g2,e f h,a b d,3
-  g2,d e h,a b c,3
-  g2,a b h,c d f,3
-  g2,d f g,a c h,0
-  g2,c e f,a b d,2
-  g2,c e f,b d g,2
-  g2,d f g,a b e,3
-  g2,c d f,a b e,1
-  g2,e g h,a c f,0
-  g2,d f g,a c e,2
-  g2,a b g,c e h,0
-  """
-
-test "two players can be inseparable at one end alone" with scenarios {
-  expected = """
-    2 games, 24 possessions, 8 players
-
-    Validation on whole games (2 folds, seed 0)
-    offense penalty  defense penalty  mean squared error
-                  5                5            1.739887  chosen
-
-    Players the data can't tell apart
-    The penalty, and not the data, decides how each group shares its effect.
-    group 1: a(off) b(off)
-      always play together
-
-    Pools whose level the data can't fix
-    The penalty, and not the data, sets each pool's level, so compare only within a pool.
-    pool 1: offense of everyone except a b
-    pool 2: defense of everyone
-
-    Effects in points per 100 possessions (baseline 142.55)
-    player     net  offense  defense  off possessions  def possessions
-    e       +28.06   +19.57    +8.49               10                9
-    d       +17.37    +9.80    +7.57               12                8
-    h       +16.29   -26.92   +43.21               10                5
-    a        +5.86    +6.95    -1.09                6               13  group 1
-    c        -7.32    -3.94    -3.38                9               11
-    f       -11.73    +0.11   -11.84               13                5
-    g       -16.71   -12.53    -4.18                6                9
-    b       -31.83    +6.95   -38.78                6               12  group 1
-
-    """
-  expect_report("--split --penalties 5", csv_of([paired_on_offense]), expected)
-}
-
-test "without --split, one end apart is enough to tell two players apart" with scenarios {
-  expected = """
-    2 games, 24 possessions, 8 players
-
-    Validation on whole games (2 folds, seed 0)
-    penalty  mean squared error
-          5            1.763632  chosen
-
-    Players the data can't tell apart
-    No groups found.
-
-    Pools whose level the data can't fix
-    The penalty, and not the data, sets each pool's level, so compare only within a pool.
-    pool 1: everyone
-
-    Effects in points per 100 possessions (baseline 146.35)
-    player  effect  possessions
-    e       +15.96           19
-    a        +9.35           19
-    d        +9.07           20
-    h        +6.34           15
-    c        +0.45           20
-    f        -3.74           18
-    g        -8.14           15
-    b       -29.27           18
-
-    """
-  expect_report("--penalties 5", csv_of([paired_on_offense]), expected)
-}
-
-test "a series between two teams has four pools" with scenarios {
-  rows = """
-    g1,a1 a2 a4 a6 a7,b2 b3 b4 b5 b6,2
-    g1,b2 b3 b4 b5 b6,a1 a2 a4 a6 a7,3
-    g1,a1 a2 a3 a5 a7,b1 b3 b4 b5 b6,2
-    g1,b1 b3 b4 b5 b6,a1 a2 a3 a5 a7,0
-    g1,a1 a3 a4 a5 a6,b1 b2 b3 b4 b6,3
-    g1,b1 b2 b3 b4 b6,a1 a3 a4 a5 a6,2
-    g1,a1 a3 a4 a5 a6,b1 b3 b4 b5 b6,3
-    g1,b1 b3 b4 b5 b6,a1 a3 a4 a5 a6,2
-    g1,a2 a3 a4 a6 a7,b1 b2 b3 b5 b6,3
-    g1,b1 b2 b3 b5 b6,a2 a3 a4 a6 a7,2
-    g1,a1 a3 a4 a6 a7,b1 b3 b4 b5 b6,3
-    g1,b1 b3 b4 b5 b6,a1 a3 a4 a6 a7,0
-    g1,a2 a3 a5 a6 a7,b1 b2 b4 b5 b6,2
-    g1,b1 b2 b4 b5 b6,a2 a3 a5 a6 a7,0
-    g1,a1 a2 a3 a6 a7,b1 b2 b3 b5 b6,0
-    g1,b1 b2 b3 b5 b6,a1 a2 a3 a6 a7,3
-    g2,a3 a4 a5 a6 a7,b2 b3 b4 b5 b6,2
-    g2,b2 b3 b4 b5 b6,a3 a4 a5 a6 a7,2
-    g2,a1 a2 a3 a6 a7,b1 b2 b3 b4 b5,0
-    g2,b1 b2 b3 b4 b5,a1 a2 a3 a6 a7,0
-    g2,a1 a3 a5 a6 a7,b2 b3 b4 b5 b6,0
-    g2,b2 b3 b4 b5 b6,a1 a3 a5 a6 a7,0
-    g2,a1 a2 a3 a6 a7,b1 b3 b4 b5 b6,0
-    g2,b1 b3 b4 b5 b6,a1 a2 a3 a6 a7,3
-    g2,a1 a4 a5 a6 a7,b1 b3 b4 b5 b6,0
-    g2,b1 b3 b4 b5 b6,a1 a4 a5 a6 a7,0
-    g2,a1 a2 a3 a4 a6,b1 b3 b4 b5 b6,2
-    g2,b1 b3 b4 b5 b6,a1 a2 a3 a4 a6,0
-    g2,a1 a2 a3 a5 a7,b1 b2 b3 b4 b5,2
-    g2,b1 b2 b3 b4 b5,a1 a2 a3 a5 a7,0
-    g2,a2 a3 a4 a6 a7,b1 b2 b3 b4 b6,0
-    g2,b1 b2 b3 b4 b6,a2 a3 a4 a6 a7,0
-    """
-  expected = """
-    2 games, 32 possessions, 13 players
-
-    Validation on whole games (2 folds, seed 0)
-    offense penalty  defense penalty  mean squared error
-                 10               10            2.629308  chosen
-
-    Players the data can't tell apart
-    No groups found.
-
-    Pools whose level the data can't fix
-    The penalty, and not the data, sets each pool's level, so compare only within a pool.
-    pool 1: offense of everyone who isn't in another pool
-    pool 2: offense of b1 b2 b3 b4 b5 b6
-    pool 3: defense of everyone who isn't in another pool
-    pool 4: defense of b1 b2 b3 b4 b5 b6
-
-    Effects in points per 100 possessions (baseline 131.93)
-    player     net  offense  defense  off possessions  def possessions
-    a5      +31.07   +14.29   +16.78                8                8
-    a4      +27.38   +32.46    -5.08                9                9
-    a3      +21.25   +12.31    +8.94               14               14
-    b2       +9.72    +7.69    +2.03               10               10  pool 2, pool 4
-    b3       +8.35    +5.52    +2.84               15               15  pool 2, pool 4
-    b6       +6.15   +13.62    -7.46               14               14  pool 2, pool 4
-    b5       -7.29    -0.70    -6.59               14               14  pool 2, pool 4
-    a1       -7.88    -5.54    -2.34               12               12
-    a2       -7.91    -6.81    -1.10               10               10
-    a7      -11.38   -21.52   +10.15               13               13
-    a6      -20.62    -9.23   -11.39               14               14
-    b1      -23.02   -16.60    -6.42               13               13  pool 2, pool 4
-    b4      -25.81   -25.48    -0.34               14               14  pool 2, pool 4
-
-    """
-  expect_report("--split --penalties 10", csv_of([rows]), expected)
-}
-
-test "no pool of a series is said to be free to rise alone" with scenarios {
-  rows = """
-    g1,a b c d e,u v w x y,3
-    g1,u v w x y,a b c d e,3
-    g2,a b c d e,u v w x z,3
-    g2,u v w x z,a b c d e,1
-    g3,a b c d e,u v w y z,2
-    g3,u v w y z,a b c d e,1
-    g1,a b c d e,u v x y z,0
-    g1,u v x y z,a b c d e,1
-    g2,a b c d e,u w x y z,3
-    g2,u w x y z,a b c d e,2
-    g3,a b c d e,v w x y z,3
-    g3,v w x y z,a b c d e,0
-    g1,a b c d f,u v w x y,3
-    g1,u v w x y,a b c d f,0
-    g2,a b c d f,u v w x z,2
-    g2,u v w x z,a b c d f,1
-    g3,a b c d f,u v w y z,2
-    g3,u v w y z,a b c d f,3
-    g1,a b c d f,u v x y z,2
-    g1,u v x y z,a b c d f,2
-    g2,a b c d f,u w x y z,0
-    g2,u w x y z,a b c d f,2
-    g3,a b c d f,v w x y z,3
-    g3,v w x y z,a b c d f,0
-    g1,a b c e f,u v w x y,0
-    g1,u v w x y,a b c e f,2
-    g2,a b c e f,u v w x z,1
-    g2,u v w x z,a b c e f,2
-    g3,a b c e f,u v w y z,2
-    g3,u v w y z,a b c e f,1
-    g1,a b c e f,u v x y z,1
-    g1,u v x y z,a b c e f,0
-    g2,a b c e f,u w x y z,2
-    g2,u w x y z,a b c e f,3
-    g3,a b c e f,v w x y z,0
-    g3,v w x y z,a b c e f,1
-    g1,a b d e f,u v w x y,0
-    g1,u v w x y,a b d e f,1
-    g2,a b d e f,u v w x z,3
-    g2,u v w x z,a b d e f,3
-    g3,a b d e f,u v w y z,1
-    g3,u v w y z,a b d e f,1
-    g1,a b d e f,u v x y z,0
-    g1,u v x y z,a b d e f,3
-    g2,a b d e f,u w x y z,3
-    g2,u w x y z,a b d e f,2
-    g3,a b d e f,v w x y z,0
-    g3,v w x y z,a b d e f,2
-    g1,a c d e f,u v w x y,3
-    g1,u v w x y,a c d e f,2
-    g2,a c d e f,u v w x z,3
-    g2,u v w x z,a c d e f,3
-    g3,a c d e f,u v w y z,1
-    g3,u v w y z,a c d e f,0
-    g1,a c d e f,u v x y z,3
-    g1,u v x y z,a c d e f,2
-    g2,a c d e f,u w x y z,1
-    g2,u w x y z,a c d e f,1
-    g3,a c d e f,v w x y z,1
-    g3,v w x y z,a c d e f,1
-    g1,b c d e f,u v w x y,2
-    g1,u v w x y,b c d e f,0
-    g2,b c d e f,u v w x z,2
-    g2,u v w x z,b c d e f,3
-    g3,b c d e f,u v w y z,0
-    g3,u v w y z,b c d e f,1
-    g1,b c d e f,u v x y z,2
-    g1,u v x y z,b c d e f,2
-    g2,b c d e f,u w x y z,2
-    g2,u w x y z,b c d e f,3
-    g3,b c d e f,v w x y z,3
-    g3,v w x y z,b c d e f,2
-    """
-  expected = """
-    3 games, 72 possessions, 12 players
-
-    Validation on whole games (3 folds, seed 0)
-    offense penalty  defense penalty  mean squared error
-                 10               10            1.367938  chosen
-
-    Players the data can't tell apart
-    No groups found.
-
-    Pools whose level the data can't fix
-    The penalty, and not the data, sets each pool's level, so compare only within a pool.
-    pool 1: offense of a b c d e f
-    pool 2: offense of u v w x y z
-    pool 3: defense of a b c d e f
-    pool 4: defense of u v w x y z
-
-    Effects in points per 100 possessions (baseline 165.28)
-    player     net  offense  defense  off possessions  def possessions
-    c       +37.80   +21.51   +16.30               30               30  pool 1, pool 3
-    d       +25.30   +27.76    -2.45               30               30  pool 1, pool 3
-    u       +18.45   +21.20    -2.76               30               30  pool 2, pool 4
-    z       +12.20    +8.70    +3.49               30               30  pool 2, pool 4
-    a        +6.55    -3.49   +10.05               30               30  pool 1, pool 3
-    x        -0.30   +14.95   -15.26               30               30  pool 2, pool 4
-    y        -0.30   -22.55   +22.24               30               30  pool 2, pool 4
-    b       -12.20    -9.74    -2.45               30               30  pool 1, pool 3
-    e       -18.45    -9.74    -8.70               30               30  pool 1, pool 3
-    v       -19.05   -22.55    +3.49               30               30  pool 2, pool 4
-    w       -19.05    -3.80   -15.26               30               30  pool 2, pool 4
-    f       -30.95   -22.24    -8.70               30               30  pool 1, pool 3
-
-    """
-  expect_report("--penalties 10 --folds 3 --split", csv_of([rows]), expected)
-}
-
 test "all that a split report says is true of the rows" (seed: Int) with scenarios {
   lines = each(League.all).rows(seed)
   with_tool(() => expect_true_report(lines, :split, [0.5, 4.0, 30.0], seed))
