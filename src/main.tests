@@ -1,11 +1,14 @@
-// These tests run the real main on a simulated machine.
+// These tests run the real main on a simulated machine, and check a report as a whole. The tests of
+// each subject are in command/, and share the helpers here.
 import random
-import server/scenarios { CommandResult, run_command, write_file }
+import server/scenarios { CommandResult, run_command }
 import ./plain
 import ./read_back
 import ./read_back_split
 import ./samples { League, csv_of }
 import ./seasons { Rating }
+
+pub const scrimmages: Str = embed "../examples/scrimmages.csv"
 
 pub fn with_tool(scene: fn()) {
   duel = csv_of(["g1,a,b,3", "g1,b,a,-1", "g2,a,b,3", "g2,b,a,-1"])
@@ -15,6 +18,8 @@ pub fn with_tool(scene: fn()) {
 pub fn failed(message: Str) -> CommandResult {
   CommandResult { exit_code: 1, stderr: "impact: {message}\n" }
 }
+
+pub const cut_short = "the file seems to be cut short (end the line if it's complete)"
 
 // The command reads the input, and prints this report and nothing else.
 pub fn expect_report(options: Str, input: Str, expected: Str) {
@@ -74,8 +79,6 @@ test "a report that was worked out by hand" with scenarios {
   })
 }
 
-pub const scrimmages: Str = embed "../examples/scrimmages.csv"
-
 test "the order of the rows and of the candidates doesn't matter" (seed: Int) with scenarios {
   rows = each(League.all).rows(seed)
   var rng = random.new(seed)
@@ -93,8 +96,6 @@ test "all that the report says is true of the rows" (seed: Int) with scenarios {
   lines = each(League.all).rows(seed)
   with_tool(() => expect_true_report(lines, :single, [0.5, 4.0, 30.0], seed))
 }
-
-pub const cut_short = "the file seems to be cut short (end the line if it's complete)"
 
 test "all that a split report says is true of the rows" (seed: Int) with scenarios {
   lines = each(League.all).rows(seed)
