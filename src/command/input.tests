@@ -1,5 +1,5 @@
 // What a file and its IDs may hold, and the reasons that are given for the rest.
-import server/scenarios { run_command, write_file }
+import server/scenarios { CommandResult, run_command, write_file }
 import ../main { expect_report, failed, with_tool }
 import ../samples { csv_of }
 
@@ -27,6 +27,23 @@ test "an ID can't send control characters to the terminal, or pass for another" 
       expect run_command("- --penalties 1", input: csv_of(["g1,z,v,0", "g2,{id} b,v w,0"]))
         == failed("line 3: an ID has the invisible character U+{code}")
     }
+  })
+}
+
+test "a bad row's line counts the blank lines above it" with scenarios {
+  with_tool(() => {
+    expect run_command("- --penalties 1", input: csv_of([
+      "g1,a b,c d,2",
+      "",
+      "g2,a\u{200b} b,c d,0",
+    ])) == failed("line 4: an ID has the invisible character U+200B")
+  })
+}
+
+test "a player can't be on both sides" with scenarios {
+  with_tool(() => {
+    expect run_command("- --penalties 1", input: csv_of(["g1,a b,c d,2", "g1,a b,c b,0"]))
+      == failed("line 3: player b is listed twice")
   })
 }
 
@@ -117,4 +134,44 @@ test "a note can have commas and quotes" with scenarios {
 
     """
   expect_report("--penalties 3 --folds 2", lines.join("\r\n"), expected)
+}
+
+// It has a byte-order mark, CR LF, a blank line, an extra column, spare spaces and plus signs.
+const export: [u8] = embed "rows/export.csv"
+
+test "a spreadsheet's export is read from a folder" with scenarios {
+  expected = """
+    3 games, 15 possessions, 7 players
+
+    Validation on whole games (3 folds, seed 0)
+    penalty  mean squared error
+        0.5            2.506103
+          3            1.556876  chosen
+         30            1.625722
+
+    Players the data can't tell apart
+    The penalty, and not the data, decides how each group shares its effect.
+    group 1: x y
+      always on court together, x against y
+
+    Pools whose level the data can't fix
+    The penalty, and not the data, sets each pool's level, so compare only within a pool.
+    pool 1: everyone except x y
+
+    Effects in points per 100 possessions (baseline 140.56)
+    player  effect  possessions
+    x       +40.85            3  group 1
+    a       +34.05           13
+    e       +31.13            9
+    d        -2.24           12
+    c       -21.65            9
+    y       -40.85            3  group 1
+    b       -41.29           11
+
+    """
+  with_tool(() => {
+    write_file("exports/week1.csv", export)
+    expect run_command("exports/week1.csv --penalties 30,0.5,3,30")
+      == CommandResult { stdout: expected }
+  })
 }

@@ -16,6 +16,16 @@ test "a wrong option is refused by name" with scenarios {
   })
 }
 
+test "too many folds are refused, and so is a tiny penalty that would lose" with scenarios {
+  input = csv_of(["g1,a,b,3", "g1,b,a,0", "g2,a,b,0", "g2,b,a,3"])
+  with_tool(() => {
+    expect run_command("- --penalties 1 --folds 3", input: input)
+      == failed("3 folds need at least 3 games, but the input has 2")
+    expect run_command("- --penalties 1,3e-11", input: input)
+      == failed("the penalty 3e-11 is too small to fit this data accurately")
+  })
+}
+
 test "the seed and the number of folds each change the held-out error" with scenarios {
   input = csv_of(List.filled_by(12, game => "g{game},a,b,{game * game}"))
   with_tool(() => {
@@ -126,4 +136,38 @@ test "each end gets its own penalty and advice" with scenarios {
 
     """
   expect_report("--split --penalties 20,1,20", uneven_ends, expected)
+}
+
+const a_league_in_each_game: Str = embed "rows/a_league_in_each_game.csv"
+
+test "if every candidate ties, the largest is chosen with no advice" with scenarios {
+  expected = """
+    2 games, 18 possessions, 7 players
+
+    Validation on whole games (2 folds, seed 0)
+    penalty  mean squared error
+          1            1.270833
+         10            1.270833
+        100            1.270833  chosen
+
+    Players the data can't tell apart
+    No groups found.
+
+    Pools whose level the data can't fix
+    The penalty, and not the data, sets each pool's level, so compare only within a pool.
+    pool 1: a b c
+    pool 2: everyone who isn't in another pool
+
+    Effects in points per 100 possessions (baseline 133.33)
+    player  effect  possessions
+    a        +0.94            4  pool 1
+    z        +0.93            6
+    b         0.00            4  pool 1
+    x         0.00            6
+    y         0.00            6
+    w        -0.93            6
+    c        -0.94            4  pool 1
+
+    """
+  expect_report("--penalties 10,1,100", a_league_in_each_game, expected)
 }

@@ -145,3 +145,72 @@ test "no pool of a series is said to be free to rise alone" with scenarios {
     """
   expect_report("--penalties 10 --folds 3 --split", full_series, expected)
 }
+
+const few_lineups: Str = embed "rows/few_lineups.csv"
+
+test "with too few lineups, both ends are one large group" with scenarios {
+  expected = """
+    5 games, 10 possessions, 9 players
+
+    Validation on whole games (5 folds, seed 0)
+    offense penalty  defense penalty  mean squared error
+                  3                3            1.380740  chosen
+
+    Players the data can't tell apart
+    The penalty, and not the data, decides how each group shares its effect.
+    group 1: a(off) b(off) c(off) d(off) e(off) f(off) g(off) h(off) i(off) a(def) b(def) c(def) d(def) e(def) f(def) g(def) h(def) i(def)
+      their appearances are tied by 9 exact equations
+
+    Effects in points per 100 possessions (baseline 117.57)
+    player     net  offense  defense  off possessions  def possessions
+    e       +31.61   +15.80   +15.80                5                5  group 1
+    d       +23.69   +23.67    +0.02                2                2  group 1
+    h       +15.92    -3.86   +19.78                3                3  group 1
+    b       +14.64   -10.91   +25.55                2                2  group 1
+    g       +12.98   +28.37   -15.39                4                4  group 1
+    a       +10.26   +11.12    -0.87                4                4  group 1
+    f       -23.32   -11.66   -11.66                5                5  group 1
+    i       -26.56   -41.15   +14.59                2                2  group 1
+    c       -59.23   -11.39   -47.84                3                3  group 1
+
+    """
+  expect_report("--split --penalties 3", few_lineups, expected)
+}
+
+const five_on_offense: Str = embed "rows/five_on_offense.csv"
+
+test "five comparable effects are a group, which names the group inside it" with scenarios {
+  expected = """
+    2 games, 27 possessions, 9 players
+
+    Validation on whole games (2 folds, seed 0)
+    offense penalty  defense penalty  mean squared error
+                  3                3            1.377334  chosen
+
+    Players the data can't tell apart
+    The penalty, and not the data, decides how each group shares its effect.
+    group 1: a(off) b(off) c(off) d(off) e(off) p(off) q(off) r(off)
+      in every possession, 1 = [a(off)] + [b(off)] + [c(off)] + [d(off)] + [e(off)] + [p(off)]
+      in every possession, 1 = [a(off)] + [b(off)] + [c(off)] + [d(off)] + [e(off)] + [q(off)] + [r(off)]
+    group 2: p(off) q(off) r(off)
+      in every possession, [p(off)] = [q(off)] + [r(off)]
+
+    Pools whose level the data can't fix
+    The penalty, and not the data, sets each pool's level, so compare only within a pool.
+    pool 1: defense of everyone except p q r
+
+    Effects in points per 100 possessions (baseline 135.86)
+    player     net  offense  defense  off possessions  def possessions
+    e       +80.93   +19.96   +60.97                5                4  group 1
+    d        +8.20    +1.78    +6.42                5                4  group 1
+    b        +4.57   +30.87   -26.31                5                4  group 1
+    a        +0.36   -25.67   +26.03                5                6  group 1
+    c       -13.61   -23.67   +10.06                5                4  group 1
+    f            -        -   -77.18                0                5
+    p            -    -3.28        -                2                0  group 1, group 2
+    q            -   +23.36        -                1                0  group 1, group 2
+    r            -   -26.64        -                1                0  group 1, group 2
+
+    """
+  expect_report("--split --penalties 3", five_on_offense, expected)
+}
