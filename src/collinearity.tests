@@ -1,5 +1,5 @@
 import random
-import ./plain { rank }
+import ./plain { Row, column, is_determined, rank }
 import ./samples { League, season_of }
 import ./seasons { Player, Rating, Season }
 
@@ -193,55 +193,45 @@ test "effects that are always on court together count toward a group's comparabl
   ]
 }
 
-// The model below works on X itself, and knows nothing but how to find a rank.
-fn column(season: Season, player: Player) -> List<Int> {
-  possessions = season.games.flat_map(game => game.possessions)
-  possessions.map(each => Int(each.offense.has(player)) - Int(each.defense.has(player)))
+// The tests below check drawn seasons against the plain model, which knows players by their IDs.
+fn ids_of(season: Season, players: [Player]) -> List<Text> {
+  players.map(player => season.players[player])
 }
 
-fn rank_of(season: Season, players: [Player]) -> Int {
-  rank(players.map(player => column(season, player)))
-}
-
-// The data fixes the difference of two effects exactly if forcing them to be equal loses rank.
-fn can_compare(season: Season, a: Player, b: Player) -> Bool {
-  var merged = column(season, a)
-  for at, value in column(season, b) { merged[at] += value }
-  others = season.every_player().filter(player => player != a and player != b)
-  rank(others.map(player => column(season, player)) + [merged])
-    < rank_of(season, season.every_player())
+fn draw(league: League, seed: Int) -> (Season, List<Row>) {
+  lines = league.rows(seed)
+  (season_of(lines), plain.rows_of(lines))
 }
 
 test "a player is named exactly if the others' appearances determine theirs" (seed: Int) {
-  season = season_of(each(League.all).rows(seed))
+  (season, rows) = draw(each(League.all), seed)
   findings = find(season)
   named = findings.groups.map(group => group.effects()) + findings.pools
-  everyone = season.every_player()
-  for player in everyone {
-    is_determined =
-      rank_of(season, everyone.filter(other => other != player)) == rank_of(season, everyone)
-    expect named.any(players => players.has(player)) == is_determined
+  for player, id in season.players {
+    expect named.any(players => players.has(player)) == is_determined(id, season.players, rows)
   }
 }
 
 test "players outside the groups can be compared, unless a pool divides them" (seed: Int) {
-  season = season_of(each(League.all).rows(seed))
+  (season, rows) = draw(each(League.all), seed)
   findings = find(season)
   grouped = findings.groups.flat_map(group => group.effects())
   rest = season.every_player().filter(player => not grouped.has(player))
+  full_rank = plain.rank_of(season.players, rows)
   for at, a in rest {
     for b in rest[..at] {
-      expect can_compare(season, a, b) == findings.pools.all(pool => pool.has(a) == pool.has(b))
+      expect plain.can_compare(season.players[a], season.players[b], rows, full_rank)
+        == findings.pools.all(pool => pool.has(a) == pool.has(b))
     }
   }
 }
 
 test "two players share a unit exactly if their columns are equal or opposite" (seed: Int) {
-  season = season_of(each(League.all).rows(seed))
+  (season, rows) = draw(each(League.all), seed)
   units = find(season).groups.filter(group => group is :together(_)).map(group => group.effects())
   for a in season.every_player() {
     for b in 0..a {
-      alike = [column(season, b), column(season, b).map(value => -value)].has(column(season, a))
+      alike = plain.are_inseparable(season.players[a], season.players[b], rows)
       expect units.any(players => players.has(a) and players.has(b)) == alike
     }
   }
@@ -252,31 +242,28 @@ fn with_its_pool(group: Group, findings: Findings) -> List<Player> {
 }
 
 test "each group is collinear, with any pool it's tied to, and its equations are true" (seed: Int) {
-  season = season_of(each(League.all).rows(seed))
+  (season, rows) = draw(each(League.all), seed)
   findings = find(season)
+  columns = Columns(season)
   for group in findings.groups {
     players = with_its_pool(group, findings)
-    for player in players {
-      expect rank_of(season, players.filter(other => other != player)) == rank_of(season, players)
-    }
+    ids = ids_of(season, players)
+    for id in ids { expect is_determined(id, ids, rows) }
 
     :linked(linked) = group else continue
-    columns = Columns(season)
-    equations = components.find_equations(
-      columns,
-      components.find_units(columns).filter(unit => players.has(unit.leader())),
-    )
-    expect linked.equations
-      == if players.size > 12 {
-        Equations.counted(equations.size)
-      } else {
-        Equations.listed(equations)
-      }
+    units = components.find_units(columns).filter(unit => players.has(unit.leader()))
+    equations = components.find_equations(columns, units)
+    expected: Equations = if players.size > 12 {
+      :counted(equations.size)
+    } else {
+      :listed(equations)
+    }
 
+    expect linked.equations == expected
     for equation in equations {
-      var totals = List.filled(season.possession_count(), equation.constant)
+      var totals = List.filled(rows.size, equation.constant)
       for player, weight in equation.weights {
-        for at, value in column(season, player) {
+        for at, value in column(season.players[player], rows) {
           totals[at] = totals[at].add(weight.mul_int(value))
         }
       }
@@ -286,16 +273,12 @@ test "each group is collinear, with any pool it's tied to, and its equations are
   }
 }
 
-fn ids_of(season: Season, players: [Player]) -> List<Text> {
-  players.map(player => season.players[player])
-}
-
 // The possession's sides have any sizes. Its players are up to two newcomers, and others from a
 // pool in which most are in no group. A group that's tied to the pool counts as part of it.
 test "a possession that no group plays in leaves every group named" (seed: Int) {
   var rng = random.new(seed)
-  rows = each(League.all).rows(seed)
-  before = season_of(rows)
+  lines = each(League.all).rows(seed)
+  (before, rows) = (season_of(lines), plain.rows_of(lines))
   findings = find(before)
   newcomers = List.filled_by(each(0..=2), number => "new{number}")
   for pool in findings.pools {
@@ -309,7 +292,7 @@ test "a possession that no group plays in leaves every group named" (seed: Int) 
     var playing = newcomers + ids_of(before, rng.sample(others, 2 + rng.below(others.size - 1)))
     rng.shuffle(edit playing)
     defense = playing.split_off(1 + rng.below(playing.size - 1))
-    after = season_of(rows + ["g0,{playing.join(" ")},{defense.join(" ")},0"])
+    after = season_of(lines + ["g0,{playing.join(" ")},{defense.join(" ")},0"])
     later = find(after)
     named = later.groups.map(group => ids_of(after, group.effects()))
     pooled = later.pools.map(players => ids_of(after, players))
@@ -317,7 +300,7 @@ test "a possession that no group plays in leaves every group named" (seed: Int) 
       if group == own_group { continue }
 
       // Sitting out a possession does break an equation that has a constant.
-      columns = with_its_pool(group, findings).map(player => column(before, player))
+      columns = with_its_pool(group, findings).map(player => column(before.players[player], rows))
       has_constant = rank(columns.map(values => values + [0])) > rank(columns)
       if has_constant and group is not :together(_) { continue }
 

@@ -81,6 +81,40 @@ pub fn rank(columns: [List<Int>]) -> Int {
   found
 }
 
+pub fn rank_of(players: [Text], rows: [Row]) -> Int {
+  rank(players.map(player => column(player, rows)))
+}
+
+pub fn is_determined(player: Text, among: [Text], rows: [Row]) -> Bool {
+  rank_of(among.filter(other => other != player), rows) == rank_of(among, rows)
+}
+
+pub fn are_inseparable(a: Text, b: Text, rows: [Row]) -> Bool {
+  [1, -1].any(side => rows.all(row => row.sign(a) == side * row.sign(b)))
+}
+
+// The data fixes the difference of two effects exactly if forcing them to be equal loses rank.
+// `full_rank` is that of everyone in the rows, which is too slow to find again for each pair.
+pub fn can_compare(a: Text, b: Text, rows: [Row], full_rank: Int) -> Bool {
+  rank_if_merged([a, b], rows) < full_rank
+}
+
+// The same, but a player is judged as one with any who are inseparable from them, and can't be
+// judged if they cancel out.
+pub fn can_compare_units(a: Text, b: Text, rows: [Row], full_rank: Int) -> Bool {
+  everyone = players_in(rows)
+  units = [a, b].map(player => everyone.filter(other => are_inseparable(player, other, rows)))
+  if units.any(unit => rows.all(row => unit.sum(player => row.sign(player)) == 0)) { return false }
+  units[0] == units[1] or rank_if_merged(units[0] + units[1], rows) < full_rank
+}
+
+// The rank of everyone in the rows, if these players have to share one effect.
+fn rank_if_merged(players: [Text], rows: [Row]) -> Int {
+  merged = rows.map(row => players.sum(player => row.sign(player)))
+  others = players_in(rows).filter(other => not players.has(other))
+  rank(others.map(other => column(other, rows)) + [merged])
+}
+
 // The limit that NOTES.md gives.
 pub fn smallest_penalty(rows: [Row]) -> F64 {
   busiest = players_in(rows).map(player => possessions_of(player, rows)).max() else 0

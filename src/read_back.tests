@@ -1,6 +1,9 @@
 // Reads a printed report as the analyst would, and checks each statement in it against the rows.
 import ./folds
-import ./plain { Row, column, exact_fit, players_in, possessions_of, sort_key }
+import ./plain {
+  Row, are_inseparable, column, exact_fit, is_determined, players_in, possessions_of, rank_of,
+  sort_key,
+}
 
 // The report has to be for two folds, and the penalties have to be in order.
 pub fn expect_report(report: Str, rows: [Row], penalties: [F64], seed: Int) {
@@ -218,26 +221,13 @@ fn expect_levels(groups: [Group], pools: [List<Text>], rows: [Row]) {
 
 // Returns nobody unless more than half of the players can be compared with each other.
 fn comparable_majority(players: [Text], rows: [Row]) -> List<Text> {
+  full_rank = rank_of(players_in(rows), rows)
   for a in players[..players.size.ceil_div(2)] {
-    alike = players.filter(b => can_compare(a, b, rows))
+    alike = players.filter(b => plain.can_compare_units(a, b, rows, full_rank))
     if 2 * alike.size > players.size { return alike }
   }
 
   []
-}
-
-// A player is judged along with any who are inseparable from them, and can't be if they cancel out.
-// The data compares two such units exactly if giving them one effect loses rank.
-fn can_compare(a: Text, b: Text, rows: [Row]) -> Bool {
-  everyone = players_in(rows)
-  units = [a, b].map(player => everyone.filter(other => are_inseparable(player, other, rows)))
-  if units.any(unit => rows.all(row => unit.sum(player => row.sign(player)) == 0)) { return false }
-  if units[0] == units[1] { return true }
-
-  both = units[0] + units[1]
-  merged = rows.map(row => both.sum(player => row.sign(player)))
-  others = everyone.filter(player => not both.has(player)).map(player => column(player, rows))
-  plain.rank(others + [merged]) < rank_of(everyone, rows)
 }
 
 pub fn expect_nobody_is_missing(groups: [List<Text>], pools: [List<Text>], rows: [Row]) {
@@ -249,18 +239,6 @@ pub fn expect_nobody_is_missing(groups: [List<Text>], pools: [List<Text>], rows:
       if are_inseparable(a, b, rows) { expect groups.any(group => group.has(a) and group.has(b)) }
     }
   }
-}
-
-pub fn rank_of(players: [Text], rows: [Row]) -> Int {
-  plain.rank(players.map(player => column(player, rows)))
-}
-
-pub fn is_determined(player: Text, among: [Text], rows: [Row]) -> Bool {
-  rank_of(among.filter(other => other != player), rows) == rank_of(among, rows)
-}
-
-pub fn are_inseparable(a: Text, b: Text, rows: [Row]) -> Bool {
-  [1, -1].any(side => rows.all(row => row.sign(a) == side * row.sign(b)))
 }
 
 fn expect_effects(

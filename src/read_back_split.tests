@@ -1,6 +1,8 @@
 // Reads a report that was printed with --split, and checks each statement in it against the rows.
-import ./plain { Row, column, players_in, possessions_of, sort_key }
-import ./read_back { are_inseparable, expect_rounded, is_determined, number, rank_of, words }
+import ./plain {
+  Row, are_inseparable, can_compare, is_determined, players_in, possessions_of, rank_of, sort_key,
+}
+import ./read_back { expect_rounded, number, words }
 
 // The report has to be for two folds, and the penalties have to be in order.
 pub fn expect_report(report: Str, unsplit: [Row], penalties: [F64], seed: Int) {
@@ -73,13 +75,6 @@ fn read_scores(lines: [Str], rows: [Row], halves: [List<Row>], penalties: [F64])
 
   expect lines[pairs.size..].join("\n") == if has_tied.has(false) { advice.join("\n") } else { "" }
   winner
-}
-
-// The data fixes the difference of two effects exactly if forcing them to be equal loses rank.
-fn can_compare(a: Text, b: Text, rows: [Row], full_rank: Int) -> Bool {
-  others = players_in(rows).filter(effect => effect != a and effect != b)
-  merged = rows.map(row => row.sign(a) + row.sign(b))
-  plain.rank(others.map(effect => column(effect, rows)) + [merged]) < full_rank
 }
 
 fn pools_in(rows: [Row]) -> List<List<Text>> {
