@@ -3,7 +3,7 @@
 import random
 import server/scenarios { CommandResult, run_command }
 import ./plain
-import ./read_back
+import ./read_back_single
 import ./read_back_split
 import ./samples { League, csv_of }
 import ./seasons { Rating }
@@ -38,8 +38,8 @@ pub fn expect_true_report(lines: [Text], rating: Rating, penalties: [F64], seed:
   ran = run_command("- --penalties {list} --folds 2 --seed {seed}{flag}", input: input)
   expect ran.exit_code == 0
   match rating {
-    :single => read_back.expect_report(ran.stdout, plain.rows_of(lines), penalties, seed)
-    :split => read_back_split.expect_report(ran.stdout, plain.rows_of(lines), penalties, seed)
+    :single => read_back_single.expect_true(ran.stdout, plain.rows_of(lines), penalties, seed)
+    :split => read_back_split.expect_true(ran.stdout, plain.rows_of(lines), penalties, seed)
   }
 }
 

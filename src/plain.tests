@@ -25,8 +25,10 @@ pub fn split(rows: [Row]) -> List<Row> {
   })
 }
 
+pub fn is_defense(effect: Str) -> Bool { effect.ends_with("(def)") }
+
 // Defense effects come last, and the rest of the order is by ID.
-pub fn sort_key(name: Str) -> (Bool, Text) { (name.ends_with("(def)"), name.cut('(').0) }
+pub fn sort_key(name: Str) -> (Bool, Text) { (is_defense(name), name.cut('(').0) }
 
 pub fn players_in(rows: [Row]) -> List<Text> {
   Set.of(rows.flat_map(row => row.offense + row.defense)).keys().sorted_by(name => sort_key(name))
@@ -121,12 +123,41 @@ pub fn smallest_penalty(rows: [Row]) -> F64 {
   "{busiest}e-11".to_float() else panic("that's a number")
 }
 
-// Returns each player's effect and then the baseline. Nothing is rounded until the last division.
-pub fn exact_fit(rows: [Row], players: [Text], penalty: F64) -> List<F64> {
-  exact_fit_each(rows, players, List.filled(players.size, penalty))
+pub data Fit { baseline: F64, effects: Map<Text, F64> }
+
+// Takes one penalty, or for split rows, one for offense and one for defense.
+pub fn fit(rows: [Row], penalties: [F64]) -> Fit {
+  players = players_in(rows)
+  weights = exact_weights(rows, players, players.map(name => penalties[Int(is_defense(name))]))
+  var effects = Map<Text, F64>()
+  for at, player in players { effects[player] = weights[at] }
+  Fit { baseline: weights[players.size], effects }
 }
 
-pub fn exact_fit_each(rows: [Row], players: [Text], penalties: [F64]) -> List<F64> {
+// The mean squared error of predicting each of two halves from the other. A player who isn't in
+// the fit counts for nothing.
+pub fn held_out_error(halves: [List<Row>], penalties: [F64]) -> F64 {
+  var total = 0.0
+  for half, held_out in halves {
+    model = fit(halves[1 - half], penalties)
+    for row in held_out {
+      var error = F64(row.margin) - model.baseline
+      for player, effect in model.effects { error -= F64(row.sign(player)) * effect }
+      total += error * error
+    }
+  }
+
+  total / F64(halves.sum(half => half.size))
+}
+
+// Returns the positions of the errors that are within a part in 10^12 of the least.
+pub fn tied_for_least(errors: [F64]) -> List<Int> {
+  least = errors.min() else panic("there's a candidate")
+  List.filled_by(errors.size, at => at).filter(at => errors[at] <= least * (1.0 + 1e-12))
+}
+
+// Returns each player's effect and then the baseline. Nothing is rounded until the last division.
+fn exact_weights(rows: [Row], players: [Text], penalties: [F64]) -> List<F64> {
   // A float is a whole number over a power of two, so the equations can be scaled to integers.
   var numerators = copy penalties, shift = 0
   while numerators.any(numerator => numerator != numerator.floor()) {
@@ -184,4 +215,5 @@ fn divide(number: Integer, divisor: Integer) -> Integer {
   division.quotient
 }
 
-expect exact_fit(rows_of(["g,a,b,3", "g,b,a,-1"]), ["a", "b"], 4.0) == [0.5, -0.5, 1.0]
+expect fit(rows_of(["g,a,b,3", "g,b,a,-1"]), [4.0])
+  == Fit { baseline: 1.0, effects: Map.of_pairs([("a", 0.5), ("b", -0.5)]) }

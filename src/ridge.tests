@@ -61,8 +61,8 @@ test "the largest margins don't overflow" {
 
 // Compares a fit with the exact one, to 13 digits of its largest number.
 fn expect_exact_fit(lines: [Text], penalty: Penalty) {
-  rows = plain.rows_of(lines)
-  expected = plain.exact_fit(rows, plain.players_in(rows), penalty)
+  exact = plain.fit(plain.rows_of(lines), [penalty])
+  expected = exact.effects.values() + [exact.baseline]
   largest = expected.map(weight => weight.abs()).max() else 0.0
   model = fit_all(season_of(lines), penalty)
   for at, weight in model.effects + [model.baseline] {
