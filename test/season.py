@@ -2,8 +2,10 @@
 """Runs the built program on a simulated season of full size, whose true effects are known."""
 import os
 import random
+import re
 import statistics
 import subprocess
+import unittest
 from collections import Counter
 from decimal import Decimal, getcontext
 from operator import mul
@@ -45,8 +47,30 @@ def run_on(rows, penalties, *flags, **options):
     return subprocess.run(command, stdout=subprocess.PIPE, text=True, **options)
 
 
-def report_on(rows, penalties="1,600,100000", *flags):
-    return run_on(rows, penalties, *flags, check=True).stdout
+def table_of(lines):
+    """Returns a dictionary for each row, by the columns' titles. What follows them is its note."""
+    titles = re.split(" {2,}", lines[0].strip()) + ["note"]
+    return [dict(zip(titles, re.split(" {2,}", line.strip()) + [""])) for line in lines[1:]]
+
+
+class Report:
+    """A run's report, in its sections. Every season here has both groups and pools."""
+
+    def __init__(self, rows, penalties, *flags, **options):
+        self.text = run_on(rows, penalties, *flags, check=True, **options).stdout
+        *self.above_ranking, ranking = (part.splitlines() for part in self.text.split("\n\n"))
+        self.summary, validation, groups, pools = self.above_ranking
+        self.scores = table_of([line for line in validation[1:] if not line.startswith("The ")])
+        self.groups, self.pools = groups[2:], pools[2:]
+        self.left_out = ranking.pop() if "--min-possessions" in flags else None
+        self.ranking = table_of(ranking[1:])
+
+    def chosen(self, *titles):
+        return [[score[title] for title in titles] for score in self.scores if score["note"] == "chosen"]
+
+    def column(self, title, kind=float):
+        """Returns each ranked player's cell, in order."""
+        return {line["player"]: kind(line[title]) for line in self.ranking}
 
 
 def normal_equations(rows, players):
@@ -84,96 +108,172 @@ def precise_fit(gram, moments, penalty):
     return weights
 
 
-rows = list(simulate())
-report = report_on(rows)
-summary, validation, groups, pools, effects = (part.splitlines() for part in report.split("\n\n"))
-assert summary == ["1230 games, 246000 possessions, 450 players"], summary
-
-# In theory the best penalty is the noise's variance over the effects', which is about 1 / 0.04^2.
-assert [line.split()[0] for line in validation if line.endswith("chosen")] == ["600"], validation
-
-assert groups[2:] == [
-    "group 1: t00p00 t00p01",
-    "  always play together",
-    "group 2: t01p00 t01p01 t01p02",
-    "  in every possession, [t01p00] = [t01p01] + [t01p02]",
-], groups
-assert pools[2:] == ["pool 1: everyone"], pools
-
-estimates = {line.split()[0]: float(line.split()[1]) for line in effects[2:]}
-assert estimates["t00p00"] == estimates["t00p01"]
-assert list(estimates.values()) == sorted(estimates.values(), reverse=True)
-
-# The true effects have a variance of 16, in points per 100 possessions. The fit explains most of it.
-missed = statistics.mean((estimates[player] - 100 * truth[player]) ** 2 for player in truth)
-assert missed < 4, missed
-
-# Every printed effect and count is right, at the chosen penalty and at the smallest that's accepted.
+PENALTIES = "1,600,100000"
+season = list(simulate())
 players = sorted(truth)
-gram, moments = normal_equations(rows, players)
-smallest = f"{max(gram[at][at] for at in range(len(players)))}e-11"
-for penalty, text in [("600", report), (smallest, report_on(rows, smallest))]:
-    weights = precise_fit(gram, moments, penalty)
-    printed = {line.split()[0]: line.split()[1:3] for line in text.split("\n\n")[-1].splitlines()[2:]}
-    for at, player in enumerate(players):
-        effect, count = printed[player]
-        assert Decimal(effect) == round(100 * weights[at], 2), (penalty, player, effect, weights[at])
-        assert int(count) == gram[at][at], (player, count)
+gram, moments = normal_equations(season, players)
+possessions = {player: gram[at][at] for at, player in enumerate(players)}
+busiest = max(possessions.values())
+single = Report(season, PENALTIES)
 
-# A minimum drops the lines of the players below it, and nothing else.
-counts = {player: gram[at][at] for at, player in enumerate(players)}
-minimum = sorted(counts.values())[134]
-kept = [line.split() for line in effects[2:] if counts[line.split()[0]] >= minimum]
-above, ranking = report_on(rows, "1,600,100000", "--min-possessions", str(minimum)).rsplit("\n\n", 1)
-*ranked, last = ranking.splitlines()[2:]
-assert above == report.rsplit("\n\n", 1)[0], above
-assert [line.split() for line in ranked] == kept, ranked
-assert last == f"Left out: {len(players) - len(kept)} players with fewer than {minimum} possessions.", last
 
-# With --split, each end has a pool and its own groups. At the smallest penalty, shared effects and
-# the pools' levels are only right if the penalty settled them: each end's effects add up to zero.
-split_smallest = f"{max(gram[at][at] for at in range(len(players))) // 2}e-11"
-for penalties in ["1,600", split_smallest]:
-    sections = [part.splitlines()[2:] for part in report_on(rows, penalties, "--split").split("\n\n")]
-    assert sections[2][::2] == [
-        "group 1: t00p00(off) t00p01(off)",
-        "group 2: t00p00(def) t00p01(def)",
-        "group 3: t01p00(off) t01p01(off) t01p02(off)",
-        "group 4: t01p00(def) t01p01(def) t01p02(def)",
-    ], sections[2]
-    others = "everyone except t00p00 t00p01 t01p00 t01p01 t01p02"
-    assert sections[3] == [f"pool 1: offense of {others}", f"pool 2: defense of {others}"], sections[3]
-    printed = {line.split()[0]: [float(cell) for cell in line.split()[1:6]] for line in sections[4]}
-    for at, player in enumerate(players):
-        assert printed[player][3:] == [gram[at][at] / 2] * 2, (player, printed[player])
-    for end in (1, 2):
-        assert printed["t00p00"][end] == printed["t00p01"][end]
-        assert abs(statistics.mean(cells[end] for cells in printed.values())) <= 0.005
-    if penalties == "1,600":
-        assert sections[1][3].split()[::3] == ["600", "chosen"], sections[1]
-        # The single effect is about half of net.
-        gap = statistics.mean(abs(printed[player][0] / 2 - estimates[player]) for player in players)
-        assert gap < 0.5, gap
+class SingleEffects(unittest.TestCase):
+    def test_everything_is_counted(self):
+        self.assertEqual(single.summary, ["1230 games, 246000 possessions, 450 players"])
 
-# A newcomer's one short-handed possession marks nobody else who wasn't marked before.
-extra = f"g0,{' '.join(rosters[2][:3])} new,{' '.join(rosters[3][:5])},2\n"
-sections = [part.splitlines()[2:] for part in report_on(rows + [extra]).split("\n\n")]
-trio = " ".join(rosters[1][:3])
-assert sections[2][2:5] == [f"group 2: new {trio}", "  tied to the level of pool 1", f"group 3: {trio}"]
-assert sections[3] == [f"pool 1: everyone except new {trio}"], sections[3]
-marked = sorted(line.split()[0] for line in sections[4] if len(line.split()) > 3)
-assert marked == ["new"] + rosters[0][:2] + rosters[1][:3], marked
+    def test_the_penalty_that_theory_gives_is_chosen(self):
+        # That's the noise's variance over the effects', which is about 1 / 0.04^2.
+        self.assertEqual(single.chosen("penalty"), [["600"]])
 
-# Too many players are refused at once: when hyphens make each lineup a player, or all are in one row.
-joined = [row.replace(" ", "-") for row in rows]
-crowded = [f"g1,{' '.join(map(str, range(1_000_000)))},a,2\n", "g2,a,b,0\n"]
-for misread in (joined, crowded):
-    count = len({player for row in misread for side in row.split(",")[1:3] for player in side.split()})
-    refused = run_on(misread, "600", stderr=subprocess.PIPE, timeout=30)
-    assert (refused.returncode, refused.stdout) == (1, ""), refused
-    assert f" {count} players, but at most 10000 can be fitted" in refused.stderr, refused
+    def test_the_pair_and_the_trio_are_the_groups(self):
+        expected = [
+            "group 1: t00p00 t00p01",
+            "  always play together",
+            "group 2: t01p00 t01p01 t01p02",
+            "  in every possession, [t01p00] = [t01p01] + [t01p02]",
+        ]
+        self.assertEqual(single.groups, expected)
 
-rng.shuffle(rows)
-if hasattr(os, "sched_setaffinity"):
-    os.sched_setaffinity(0, {min(os.sched_getaffinity(0))})
-assert report_on(rows) == report, "shuffled rows on one core gave another report"
+    def test_everyone_is_in_one_pool(self):
+        self.assertEqual(single.pools, ["pool 1: everyone"])
+
+    def test_the_pair_share_their_effect_equally(self):
+        effects = single.column("effect")
+        self.assertEqual(effects["t00p00"], effects["t00p01"])
+
+    def test_the_best_come_first(self):
+        effects = list(single.column("effect").values())
+        self.assertEqual(effects, sorted(effects, reverse=True))
+
+    def test_the_fit_explains_most_of_the_true_effects(self):
+        # Their variance is 16, in points per 100 possessions.
+        effects = single.column("effect")
+        self.assertLess(statistics.mean((effects[player] - 100 * truth[player]) ** 2 for player in players), 4)
+
+    def test_every_number_is_right_at_the_chosen_penalty(self):
+        self.check_every_number(single, "600")
+
+    def test_every_number_is_right_at_the_smallest_accepted_penalty(self):
+        smallest = f"{busiest}e-11"
+        self.check_every_number(Report(season, smallest), smallest)
+
+    def check_every_number(self, report, penalty):
+        weights = precise_fit(gram, moments, penalty)
+        expected = {player: round(100 * weight, 2) for player, weight in zip(players, weights)}
+        self.assertEqual(report.column("effect", Decimal), expected)
+        self.assertEqual(report.column("possessions", int), possessions)
+
+    def test_shuffled_rows_on_one_core_give_the_same_report(self):
+        def use_one_core():
+            if hasattr(os, "sched_setaffinity"):
+                os.sched_setaffinity(0, {min(os.sched_getaffinity(0))})
+
+        shuffled = rng.sample(season, len(season))
+        self.assertEqual(Report(shuffled, PENALTIES, preexec_fn=use_one_core).text, single.text)
+
+
+class Minimum(unittest.TestCase):
+    @classmethod
+    def setUpClass(cls):
+        cls.minimum = sorted(possessions.values())[134]
+        cls.kept = [line for line in single.ranking if possessions[line["player"]] >= cls.minimum]
+        cls.report = Report(season, PENALTIES, "--min-possessions", str(cls.minimum))
+
+    def test_nothing_above_the_ranking_changes(self):
+        self.assertEqual(self.report.above_ranking, single.above_ranking)
+
+    def test_just_the_lines_of_those_below_it_are_dropped(self):
+        self.assertEqual(self.report.ranking, self.kept)
+
+    def test_those_left_out_are_counted(self):
+        count = len(players) - len(self.kept)
+        self.assertEqual(self.report.left_out, f"Left out: {count} players with fewer than {self.minimum} possessions.")
+
+
+class SplitChecks:
+    """What holds with --split, at any penalties."""
+
+    @classmethod
+    def setUpClass(cls):
+        cls.report = Report(season, cls.penalties, "--split")
+
+    def test_each_end_has_its_own_groups(self):
+        expected = [
+            "group 1: t00p00(off) t00p01(off)",
+            "group 2: t00p00(def) t00p01(def)",
+            "group 3: t01p00(off) t01p01(off) t01p02(off)",
+            "group 4: t01p00(def) t01p01(def) t01p02(def)",
+        ]
+        self.assertEqual(self.report.groups[::2], expected)
+
+    def test_each_end_has_a_pool(self):
+        others = "everyone except t00p00 t00p01 t01p00 t01p01 t01p02"
+        self.assertEqual(self.report.pools, [f"pool 1: offense of {others}", f"pool 2: defense of {others}"])
+
+    def test_half_of_each_players_possessions_are_at_each_end(self):
+        halves = {player: count / 2 for player, count in possessions.items()}
+        self.assertEqual(self.report.column("off possessions"), halves)
+        self.assertEqual(self.report.column("def possessions"), halves)
+
+    def test_the_pair_share_each_effect_equally(self):
+        for end in ("offense", "defense"):
+            effects = self.report.column(end)
+            self.assertEqual(effects["t00p00"], effects["t00p01"], end)
+
+    def test_each_ends_effects_add_up_to_zero(self):
+        for end in ("offense", "defense"):
+            self.assertLessEqual(abs(statistics.mean(self.report.column(end).values())), 0.005, end)
+
+
+class SplitAtTheChosenPenalties(SplitChecks, unittest.TestCase):
+    penalties = "1,600"
+
+    def test_the_penalty_that_theory_gives_is_chosen_for_both_ends(self):
+        self.assertEqual(self.report.chosen("offense penalty", "defense penalty"), [["600", "600"]])
+
+    def test_the_single_effect_is_about_half_of_net(self):
+        nets, effects = self.report.column("net"), single.column("effect")
+        self.assertLess(statistics.mean(abs(nets[player] / 2 - effects[player]) for player in players), 0.5)
+
+
+class SplitAtTheSmallestPenalty(SplitChecks, unittest.TestCase):
+    """Here the shared effects and the pools' levels are only right if the penalty settled them."""
+
+    penalties = f"{busiest // 2}e-11"
+
+
+class ShortHandedNewcomer(unittest.TestCase):
+    trio = " ".join(rosters[1][:3])
+
+    @classmethod
+    def setUpClass(cls):
+        extra = f"g0,{' '.join(rosters[2][:3])} new,{' '.join(rosters[3][:5])},2\n"
+        cls.report = Report(season + [extra], PENALTIES)
+
+    def test_the_newcomer_and_the_trio_are_tied_to_the_pool(self):
+        expected = [f"group 2: new {self.trio}", "  tied to the level of pool 1", f"group 3: {self.trio}"]
+        self.assertEqual(self.report.groups[2:5], expected)
+
+    def test_everyone_else_stays_in_the_pool(self):
+        self.assertEqual(self.report.pools, [f"pool 1: everyone except new {self.trio}"])
+
+    def test_nobody_else_gains_a_mark(self):
+        marked = sorted(line["player"] for line in self.report.ranking if line["note"])
+        self.assertEqual(marked, ["new"] + rosters[0][:2] + rosters[1][:3])
+
+
+class TooManyPlayers(unittest.TestCase):
+    def test_hyphens_that_make_each_lineup_a_player_are_refused_at_once(self):
+        self.check_refused([row.replace(" ", "-") for row in season])
+
+    def test_a_million_players_in_one_row_are_refused_at_once(self):
+        self.check_refused([f"g1,{' '.join(map(str, range(1_000_000)))},a,2\n", "g2,a,b,0\n"])
+
+    def check_refused(self, rows):
+        count = len({player for row in rows for side in row.split(",")[1:3] for player in side.split()})
+        refused = run_on(rows, "600", stderr=subprocess.PIPE, timeout=30)
+        self.assertEqual((refused.returncode, refused.stdout), (1, ""))
+        self.assertIn(f" {count} players, but at most 10000 can be fitted", refused.stderr)
+
+
+unittest.main()
