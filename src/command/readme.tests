@@ -2,6 +2,8 @@
 import server/scenarios { run_command, write_file }
 import ../main { expect_report, scrimmages, with_tool }
 
+const readme: Str = embed "../../README.md"
+
 // The error was recorded from a run, to catch any change in how a seed deals the games.
 test "the README's example" with scenarios {
   with_tool(() => {
@@ -11,6 +13,7 @@ test "the README's example" with scenarios {
     expect text.contains(" 30            1.210314  chosen\n")
     expect text.contains("group 1: p01 p02\n  always play together\n")
     expect text.contains("group 2: p03 p04 p05\n  in every possession, [p03] = [p04] + [p05]\n")
+    expect readme.contains("```\n{text}```")
   })
 }
 
