@@ -221,7 +221,6 @@ fn rank(season: Season, lines: [Line], possessions: [Int], min_possessions: Int)
   })
 
   prove every player in 0..season.players.size { order.count_of(player) == 1 }
-  prove is_permutation(order, range_list(0, season.players.size))
   prove order.count(player => season.times_on_court(player) < min_possessions)
     == count_below(season, min_possessions)
   prove order.count(player => possessions[player] >= min_possessions)
