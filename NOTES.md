@@ -70,7 +70,6 @@ These are the ones that neither SPEC.md nor README.md gives.
 - If more than half of a group can all be compared with each other, the groups among the rest are
   named as well. Those who are always on court together are judged as one, and each counts toward
   the half.
-- A group of more than 12 effects is named in full, but its equations are only counted.
 
 Without `--split`:
 - With equal sides, the whole league is a pool, and not a group.
@@ -84,8 +83,8 @@ Without `--split`:
 
 With `--split`:
 - Effects are listed with all offense first, and then by ID. Pools are numbered by their first effect.
-- Two effects can be compared if the data fixes their difference, so those that are always on court
-  together are in no pool.
+- Two effects can be compared if the data fixes their difference. Those that are always on court
+  together can be compared with none.
 - Groups are named among the effects in no pool: those always on court together, and then those tied
   by equations. A group never becomes a pool, and whether more than half of it can be compared goes by
   its own equations.
